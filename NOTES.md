@@ -1,0 +1,24 @@
+# Notes
+
+## Open questions
+SPEC.md is silent on these, so each has an answer that the owner may want to change.
+
+- **What if a reading is outside the sensor's range, or isn't a number?** Clamping it would give an
+  interval that lies, and refusing it would lose its whole batch. So it's sent as "below", "above"
+  or "not a number", in both descriptions. That costs three of each description's indexes.
+- **What does the bit budget cover?** Both descriptions of one reading, and not the packets'
+  headers. Each description gets half, so an odd bit goes unused.
+- **What is the band's width chosen for?** The least mean squared error of the readings that
+  arrive, if values are spread evenly over the range and packets are lost independently.
+- **What if a sender uses one batch number for two different batches?** No receiver can then both
+  ignore the order and never widen an interval. It keeps the batch that it saw first, and refuses
+  the other as a conflict.
+
+## Rules that must always hold
+1. The interval that I'm given contains the value that was measured.
+2. Either packet alone gives me a rough value, and both give me a fine one.
+3. Another packet never widens an interval.
+4. The order in which packets arrive, and any duplicates, make no difference.
+5. A reading is reported as missing exactly when neither of its descriptions arrived.
+6. A packet that's damaged, or meant for another receiver, is refused and changes nothing.
+7. My readings never take more bits than I budgeted.
