@@ -31,6 +31,10 @@ pub type Side = row | column
 
 pub data Place { row: u32, column: u32 }
 
+pub fn Place.index(self, side: Side) -> u32 {
+  if side == :row { @row } else { @column }
+}
+
 // The cells from first to last, inclusive.
 pub data Span { first: Cell, last: Cell }
 

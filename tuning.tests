@@ -1,0 +1,30 @@
+// Tries every cell with each way that packets can survive.
+fn measured_error(band: Band, loss: F64) -> F64 {
+  var total = 0.0
+  for cell in 0..band.cells {
+    total += (1.0 - loss) * (1.0 - loss) / 12.0
+    for side in Side.all {
+      span = band.span(side, band.place_of(cell).index(side))
+      distance = F64(cell) - F64(span.first + span.last) / 2.0
+      total += loss * (1.0 - loss) * (1.0 / 12.0 + distance * distance)
+    }
+  }
+
+  total / F64(band.cells).powi(3)
+}
+
+test "no other width does more than 2% better when every cell is tried" {
+  for size in [1, 5, 13, 29, 61] {
+    for loss in [0.0, 0.00001, 0.0001, 0.001, 0.01, 0.05, 0.2, 0.5, 0.99] {
+      chosen = measured_error(best_band(size, loss), loss)
+      for width in 1..=size {
+        expect chosen <= 1.02 * measured_error(Band.new(size, width), loss)
+      }
+    }
+  }
+}
+
+test "the band narrows as more packets are lost" {
+  losses = [0.0, 0.000001, 0.0001, 0.01, 0.05, 0.2, 0.5, 1.0]
+  expect losses.map(loss => best_band(4093, loss).width) == [255, 37, 12, 4, 2, 2, 2, 1]
+}
