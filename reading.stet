@@ -1,0 +1,47 @@
+// What a receiver knows about one value.
+
+must not panic
+
+import ./scale { Interval }
+
+pub type Reading =
+  | missing          // Neither description arrived.
+  | rough(Interval)  // One arrived.
+  | fine(Interval)   // Both arrived.
+  | below(F64)       // The value was below the range, which starts here.
+  | above(F64)       // The value was above the range, which ends here.
+  | not_a_number     // The sender had no value, and sent NaN.
+
+// Returns an interval that contains the true value. It has an infinite end if the value was out of
+// range, and is none if the reading is missing or not a number.
+pub fn Reading.interval(self) -> Interval? {
+  match self {
+    :rough(interval) | :fine(interval) => interval
+    :below(limit) => Interval { low: -F64.infinity(), high: limit }
+    :above(limit) => Interval { low: limit, high: F64.infinity() }
+    :missing | :not_a_number => none
+  }
+}
+
+// Returns the middle of a rough or fine reading's interval, and none for any other.
+pub fn Reading.estimate(self) -> F64? {
+  match self {
+    :rough(interval) | :fine(interval) => interval.low + (interval.high - interval.low) / 2.0
+    :missing | :below(_) | :above(_) | :not_a_number => none
+  }
+}
+
+// Whether the reading is a true report of this value.
+pub spec fn Reading.reports(self, value: F64) -> Bool {
+  if @interval() is some(interval) {
+    interval.has(value)
+  } else {
+    self is :not_a_number and value.is_nan()
+  }
+}
+
+// Whether the reading says at least as much as an earlier one did.
+pub spec fn Reading.refines(self, earlier: Reading) -> Bool {
+  outer = earlier.interval() else return earlier is :missing or self is :not_a_number
+  @interval() is some(inner) and outer.low <= inner.low <= inner.high <= outer.high
+}
