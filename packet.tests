@@ -1,0 +1,49 @@
+fn sample() -> List<u8> {
+  header = Header {
+    side: :column,
+    stream: 7,
+    settings_checksum: 0x1122_3344,
+    batch: 258,
+    batch_checksum: 0xaabb_ccdd,
+  }
+
+  write(header, [0x5a])
+}
+
+// Returns the sample with one byte changed, and a checksum that matches.
+fn resealed(at: Int, byte: u8) -> List<u8> {
+  var packet = sample()
+  end = packet.size - 4
+  packet[at] = byte
+  packet.store_le32(end, crc.crc32c(0, packet[..end]))
+  packet
+}
+
+test "the format, worked by hand" {
+  packet = sample()
+  expect packet[..10] == [1, 1, 7, 0, 0, 0, 0x44, 0x33, 0x22, 0x11]
+  expect packet[10..22] == [2, 1, 0, 0, 0, 0, 0, 0, 0xdd, 0xcc, 0xbb, 0xaa]
+  expect packet[22..] == [0x5a, 0x99, 0x19, 0x62, 0x83]
+}
+
+test "reading undoes writing" (header: Header, payload: List<u8>) {
+  packet = write(header, payload)
+  (found_header, found_payload) = read(packet)
+  expect found_header == header and found_payload == payload
+}
+
+test "a packet that's cut short, lengthened or has any bit flipped is refused" {
+  packet = sample()
+  for size in 0..packet.size { expect read(packet[..size]) fails :damaged }
+  expect read(packet + [0]) fails :damaged
+  for bit in 0..8 * packet.size {
+    var flipped = copy packet
+    flipped[bit / 8] ^= u8(1) << (bit % 8)
+    expect read(flipped) fails :damaged
+  }
+}
+
+test "an unknown version or side is refused" {
+  expect read(resealed(0, 2)) fails :unknown_version(2)
+  expect read(resealed(1, 2)) fails :damaged
+}
