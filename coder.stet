@@ -66,7 +66,7 @@ pub fn Coder.is_pair(self, row: u32, column: u32) -> Bool {
 pub fn Coder.decode_alone(self, side: Side, index: u32) -> Reading {
   require @is_index(side, index)
 
-  claim result is not :missing
+  claim result is not :missing and result.refines(result)
 
   if index >= @band.size { return @decode_mark(index) }
   :rough(@scale.interval_of(@band.span(side, index)))
@@ -75,7 +75,7 @@ pub fn Coder.decode_alone(self, side: Side, index: u32) -> Reading {
 pub fn Coder.decode_pair(self, row: u32, column: u32) -> Reading {
   require @is_pair(row, column)
 
-  claim result is not :missing
+  claim result is not :missing and result.refines(result)
 
   cell = @band.cell_at(row, column) else return @decode_mark(row)
   :fine(@scale.interval_of(Span { first: cell, last: cell }))

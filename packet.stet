@@ -28,6 +28,7 @@ pub type Refusal =
   | unknown_version(u8)
   | other_stream(u32)
   | other_settings
+  | conflict  // It disagrees with an earlier packet that had the same batch number.
 
 pub Refusal is Shown {
   fn text(self) -> Text {
@@ -36,6 +37,7 @@ pub Refusal is Shown {
       :unknown_version(found) => "the packet has version {found} of the format, and not {version}"
       :other_stream(stream) => "the packet belongs to stream {stream}"
       :other_settings => "the packet's sender has different settings"
+      :conflict => "the packet disagrees with an earlier one that had the same batch number"
     }
   }
 }

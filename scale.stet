@@ -37,6 +37,10 @@ fn Scale.edge(self, cell: Int) -> F64 {
 }
 
 pub fn Scale.interval_of(self, span: Span) -> Interval {
+  claim if span.first <= span.last { result.low <= result.high } by {
+    edges_rise(self, span.first, span.last + 1)
+  }
+
   Interval { low: @edge(span.first), high: @edge(span.last + 1) }
 }
 

@@ -1,0 +1,115 @@
+// The descriptions of one batch that have arrived.
+
+must not panic
+
+import ./band { Place, Side }
+import ./coder { Coder, pair_refines_either }
+import ./packet { Refusal }
+import ./reading { Reading }
+
+// One packet's account of a batch, with an index for each reading.
+pub data Description { side: Side, batch_checksum: u32, indexes: List<u32> }
+
+// It doesn't record which description came first, so the order can't affect a reading.
+pub type Batch { checksum: u32, rows: List<u32>?, columns: List<u32>? }
+
+// Whether it has a description, and each of that many readings can be decoded.
+pub spec fn Batch.is_valid(self, coder: Coder, size: Int) -> Bool {
+  match (@rows, @columns) {
+    (some(rows), some(columns)) => rows.size == size
+      and columns.size == size
+      and every i in 0..size { coder.is_pair(rows[i], columns[i]) }
+    (some(rows), none) => rows.size == size and every i in 0..size { coder.is_index(:row, rows[i]) }
+    (none, some(columns)) => columns.size == size
+      and every i in 0..size { coder.is_index(:column, columns[i]) }
+    (none, none) => false
+  }
+}
+
+pub spec fn Batch.reading(self, coder: Coder, size: Int, i: Int) -> Reading {
+  require @is_valid(coder, size), 0 <= i < size
+
+  claim result is not :missing
+
+  match (@rows, @columns) {
+    (some(rows), some(columns)) => coder.decode_pair(rows[i], columns[i])
+    (some(rows), none) => coder.decode_alone(:row, rows[i])
+    (none, some(columns)) => coder.decode_alone(:column, columns[i])
+    (none, none) => :missing
+  }
+}
+
+// Starts a batch from the first of its descriptions to arrive.
+pub fn Batch.new(coder: Coder, take description: Description) -> Batch fails Refusal {
+  claim if succeeds { result.is_valid(coder, old description.indexes.size) }
+
+  Description { side, batch_checksum, indexes } = take description
+  if not indexes.all(index => coder.is_index(side, index)) { fail :damaged }
+  match side {
+    :row => Batch { checksum: batch_checksum, rows: indexes, columns: none }
+    :column => Batch { checksum: batch_checksum, rows: none, columns: indexes }
+  }
+}
+
+// Adds a later description, which may be a duplicate.
+pub fn Batch.add(edit self, coder: Coder, take description: Description) fails Refusal {
+  spec size = old description.indexes.size
+
+  proved require @is_valid(coder, description.indexes.size)
+
+  claim @is_valid(coder, size)
+  claim if fails { self == old self }
+  claim every i in 0..size {
+    @reading(coder, size, i).refines((old self).reading(coder, size, i))
+  }
+
+  Description { side, batch_checksum, indexes } = take description
+  if batch_checksum != @checksum { fail :conflict }
+  match (side, @rows, @columns) {
+    (:row, some(known), _) | (:column, _, some(known)) => if indexes != known { fail :conflict }
+    (:row, none, some(columns)) => {
+      if not are_pairs(coder, indexes, columns) { fail :conflict }
+      @rows = indexes
+    }
+    (:column, some(rows), none) => {
+      if not are_pairs(coder, rows, indexes) { fail :conflict }
+      @columns = indexes
+    }
+    (_, none, none) => never
+  }
+
+  prove every i in 0..size {
+    @reading(coder, size, i).refines((old self).reading(coder, size, i))
+  } by {
+    if (@rows, @columns) is (some(rows), some(columns)) {
+      pair_refines_either(coder, Place { row: rows[i], column: columns[i] }, :row)
+      pair_refines_either(coder, Place { row: rows[i], column: columns[i] }, :column)
+    }
+  }
+}
+
+fn are_pairs(coder: Coder, rows: [u32], columns: [u32]) -> Bool {
+  require rows.size == columns.size
+
+  claim result == every i in 0..rows.size { coder.is_pair(rows[i], columns[i]) }
+
+  for i, row in rows {
+    if not coder.is_pair(row, columns[i]) { return false }
+  }
+
+  true
+}
+
+pub fn Batch.readings(self, coder: Coder, size: Size) -> List<Reading> {
+  proved require @is_valid(coder, size)
+
+  claim result.size == size
+  claim every i in 0..size { identical(result[i], @reading(coder, size, i)) }
+
+  match (@rows, @columns) {
+    (some(rows), some(columns)) => List.filled_by(size, i => coder.decode_pair(rows[i], columns[i]))
+    (some(rows), none) => rows.map(row => coder.decode_alone(:row, row))
+    (none, some(columns)) => columns.map(column => coder.decode_alone(:column, column))
+    (none, none) => never
+  }
+}

@@ -1,0 +1,44 @@
+import ./band { Band }
+import ./scale { Interval }
+
+// It has 13 rows and 44 cells, each of size 1.
+fn small_coder() -> Coder {
+  Coder.of(0.0, 44.0, 4, Band.new(13, 4)) else panic("the range is valid")
+}
+
+// These describe a value in cell 9, and one that was above the range.
+fn described(side: Side) -> Description {
+  Description { side, batch_checksum: 99, indexes: if side == :row { [2, 14] } else { [3, 14] } }
+}
+
+test "a second description sharpens the readings, and a duplicate changes nothing" {
+  coder = small_coder()
+  (first, second, low, high) =
+    each((Side.row, Side.column, 4.0, 11.0), (Side.column, Side.row, 6.0, 13.0))
+  var batch = Batch(coder, described(first))
+  batch.add(coder, described(first))
+  expect batch.readings(coder, 2) == [:rough(Interval { low, high }), :above(44.0)]
+
+  for side in [second, first, second] {
+    batch.add(coder, described(side))
+    expect batch.readings(coder, 2) == [:fine(Interval { low: 9.0, high: 10.0 }), :above(44.0)]
+  }
+}
+
+test "an index that no value has is refused" {
+  expect Batch(small_coder(), Description { ..described(:row), indexes: [2, 12] }) fails :damaged
+}
+
+test "a description that disagrees with an earlier one is refused" {
+  coder = small_coder()
+  var batch = Batch(coder, described(:row))
+  wrong = each(
+    Description { ..described(:row), indexes: [3, 14] },
+    Description { ..described(:column), indexes: [9, 14] },
+    Description { ..described(:column), indexes: [3, 13] },
+    Description { ..described(:column), batch_checksum: 98 },
+  )
+
+  expect batch.add(coder, wrong) fails :conflict
+  expect batch == Batch(coder, described(:row))
+}

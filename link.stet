@@ -1,0 +1,127 @@
+// What a sender and a receiver agree on beforehand, and the sender's half of the work.
+
+must only panic explicitly
+
+import crc
+import ./coder { Coder, IndexBits, table_size }
+import ./packet { Header }
+import ./packing { pack, packed_size }
+import ./tuning { Loss, best_band }
+
+pub data Settings {
+  // The range of the values that the sensor can measure.
+  low: F64,
+  high: F64,
+  // How many bits a reading may take, in its two descriptions together. From 4 to 64.
+  bit_budget: Int,
+  // The chance that a packet is lost, from 0 to 1.
+  expected_loss: F64,
+  // How many readings each packet describes.
+  batch_size: Int,
+  // Tells apart the sensors that share a link.
+  stream: u32 = 0,
+}
+
+pub type BadSetting = range | bit_budget | expected_loss | batch_size
+
+pub BadSetting is Shown {
+  fn text(self) -> Text {
+    match self {
+      :range =>
+        "low must be less than high, and an F64 must hold the size of the range and of a cell"
+      :bit_budget => "bit_budget must be from 4 to 64"
+      :expected_loss => "expected_loss must be from 0 to 1"
+      :batch_size => "batch_size must be from 1 to {u32.max_value()}"
+    }
+  }
+}
+
+pub data WrongBatchSize { expected: Size, found: Size }
+
+pub WrongBatchSize is Shown {
+  fn text(self) -> Text { "a batch has {@expected} readings, but {@found} were given" }
+}
+
+// The two packets of one batch.
+pub data Packets { row: List<u8>, column: List<u8> }
+
+pub type Link {
+  internal coder: Coder,
+  internal batch_size: u32,
+  internal stream: u32,
+  internal settings_checksum: u32,
+}
+
+pub fn Link.new(settings: Settings) -> Link fails BadSetting {
+  claim if succeeds { 2 * result.coder.bits <= settings.bit_budget }
+  claim if succeeds { result.batch_size == settings.batch_size }
+  claim if succeeds {
+    result.coder.scale.low == settings.low and result.coder.scale.high == settings.high
+  }
+
+  if not (4 <= settings.bit_budget <= 64) { fail :bit_budget }
+  if not (1 <= settings.batch_size <= u32.max_value()) { fail :batch_size }
+  loss = Loss.of(settings.expected_loss) else fail :expected_loss
+  bits: IndexBits = settings.bit_budget / 2
+  coder =
+    Coder.of(settings.low, settings.high, bits, best_band(table_size(bits), loss)) else fail :range
+  batch_size = u32(settings.batch_size)
+  Link {
+    coder,
+    batch_size,
+    stream: settings.stream,
+    settings_checksum: checksum_settings(coder, batch_size),
+  }
+}
+
+fn checksum_settings(coder: Coder, batch_size: u32) -> u32 {
+  var bytes = List<u8>()
+
+  // Adding zero turns -0.0 into 0.0, so that equal limits have equal bits.
+  bytes.put_le64((coder.scale.low + 0.0).bits())
+  bytes.put_le64((coder.scale.high + 0.0).bits())
+  bytes.extend([u8(coder.bits), u8(coder.band.width)])
+  bytes.put_le32(batch_size)
+  crc.crc32c(0, bytes)
+}
+
+// How many diagonals the band was given.
+pub fn Link.band_width(self) -> Int { @coder.band.width }
+
+// The size in bytes of every packet.
+pub fn Link.packet_size(self) -> Size { packet.overhead + packed_size(@batch_size, @coder.bits) }
+
+// Returns the two packets that describe a batch. Each batch of a stream needs its own number. To
+// leave a place in the batch empty, pass NaN.
+pub fn Link.encode(self, batch: u64, values: [F64]) -> Packets fails WrongBatchSize {
+  claim fails == (values.size != @batch_size)
+  claim if succeeds {
+    result.row.size == @packet_size() and result.column.size == @packet_size()
+  }
+
+  if values.size != @batch_size {
+    fail WrongBatchSize { expected: @batch_size, found: values.size }
+  }
+
+  var rows = List.filled(values.size, u32(0)), columns = List.filled(values.size, u32(0))
+  for i, value in values {
+    place = @coder.encode(value)
+    rows[i] = place.row
+    columns[i] = place.column
+  }
+
+  packed_rows = pack(rows, @coder.bits)
+  packed_columns = pack(columns, @coder.bits)
+  header = Header {
+    side: :row,
+    stream: @stream,
+    settings_checksum: @settings_checksum,
+    batch,
+    batch_checksum: crc.crc32c(crc.crc32c(0, packed_rows), packed_columns),
+  }
+
+  Packets {
+    row: packet.write(header, packed_rows),
+    column: packet.write(Header { ..header, side: :column }, packed_columns),
+  }
+}
