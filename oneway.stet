@@ -1,12 +1,27 @@
 // Splits measurements into two descriptions, each useful alone and sharper together, for a link
 // where nothing can be requested again.
+//
+// Both ends make a Link from the same Settings. The sender calls its `encode` for each batch of
+// values, and sends the two packets. The other end gives whatever arrives to a Receiver.
 
 pub module
 
 import ./link
+import ./packet
+import ./reading
+import ./receiver
+import ./scale
 
 pub type Settings = link.Settings
 pub type BadSetting = link.BadSetting
 pub type Link = link.Link
 pub type Packets = link.Packets
 pub type WrongBatchSize = link.WrongBatchSize
+
+pub type Receiver = receiver.Receiver
+pub type Refusal = packet.Refusal
+pub type Reading = reading.Reading
+pub type Interval = scale.Interval
+
+// Returns the stream that a packet belongs to, so that it can be given to that stream's receiver.
+pub fn stream_of(bytes: [u8]) -> u32 fails Refusal { packet.read(bytes).0.stream }

@@ -1,0 +1,112 @@
+import crc
+
+const boiler = Settings {
+  low: 0.0,
+  high: 150.0,
+  bit_budget: 16,
+  expected_loss: 0.01,
+  batch_size: 4,
+}
+
+const temperatures = [81.3, 0.0, 150.0, 42.42]
+
+fn receiver_of(link: Link, packets: [List<u8>]) -> Receiver {
+  var receiver = Receiver(link)
+  for bytes in packets { _ = receiver.receive(bytes) }
+  receiver
+}
+
+fn interval_of(reading: Reading) -> Interval { reading.interval() else panic("it has no interval") }
+
+test "a reading is missing, then rough, then fine" {
+  link = Link(boiler)
+  packets = link.encode(9, temperatures)
+  var receiver = Receiver(link)
+  expect receiver.readings(9) == [:missing, :missing, :missing, :missing]
+
+  // There are 1,004 cells, and a row spans at most 7 of them.
+  expect receiver.receive(packets.row) == 9
+  expect receiver.readings(9)[0] is :rough(rough)
+    and rough.has(81.3)
+    and rough.high - rough.low < 1.05
+
+  expect receiver.receive(packets.column) == 9
+  expect receiver.readings(9)[0] is :fine(fine) and fine.has(81.3) and fine.high - fine.low < 0.15
+  expect receiver.readings(8).all(reading => reading is :missing)
+}
+
+test "at every budget, intervals contain their values and are as narrow as promised" {
+  bit_budget = each(4..=64)
+  link = Link(Settings {
+    low: -40.0,
+    high: 125.0,
+    bit_budget,
+    expected_loss: each(0.0001, 0.01, 0.3),
+    batch_size: 50,
+  })
+
+  values = List.filled_by(50, i => -40.0 + 165.0 * F64(i) / 49.0)
+  packets = link.encode(0, values)
+  fine = receiver_of(link, [packets.row, packets.column]).readings(0)
+
+  width = link.band_width()
+  cell_size = 165.0 / F64(width * ((1 << (bit_budget / 2)) - 3 - width / 2))
+  for alone in [packets.row, packets.column] {
+    for i, rough in receiver_of(link, [alone]).readings(0) {
+      (outer, inner) = (interval_of(rough), interval_of(fine[i]))
+      expect outer.low <= inner.low <= values[i] <= inner.high <= outer.high
+      expect (inner.high - inner.low).is_near(cell_size, 1e-13)
+      expect outer.high - outer.low <= F64((width * width + 1) / 2) * cell_size + 1e-13
+    }
+  }
+}
+
+test "any float at all is reported truly" (value: F64) {
+  link = Link(Settings { ..boiler, batch_size: 1 })
+  packets = link.encode(0, [value])
+  arrivals: List<List<List<u8>>> = [[packets.row], [packets.column], [packets.row, packets.column]]
+  for arrived in arrivals {
+    reading = receiver_of(link, arrived).readings(0)[0]
+    expect if value.is_nan() { reading is :not_a_number } else { interval_of(reading).has(value) }
+  }
+}
+
+test "a packet for another receiver is refused" {
+  var receiver = Receiver(Link(boiler))
+  stray = Link(Settings { ..boiler, stream: 3 }).encode(0, temperatures).row
+  expect receiver.receive(stray) fails :other_stream(3)
+  expect stream_of(stray) == 3
+
+  other = each(
+    Settings { ..boiler, low: 1.0 },
+    Settings { ..boiler, high: 151.0 },
+    Settings { ..boiler, bit_budget: 18 },
+    Settings { ..boiler, expected_loss: 0.3 },
+    Settings { ..boiler, batch_size: 3 },
+  )
+
+  expect receiver.receive(
+    Link(other).encode(0, temperatures[..other.batch_size]).row
+  ) fails :other_settings
+  expect receiver.readings(0).all(reading => reading is :missing)
+}
+
+test "halves of two batches with one number aren't combined" {
+  link = Link(boiler)
+  var receiver = receiver_of(link, [link.encode(0, temperatures).row])
+  before = receiver.readings(0)
+
+  // The values are so close that their rows and columns would fit together.
+  restarted = link.encode(0, [81.45, 0.0, 150.0, 42.42])
+  expect receiver.receive(restarted.column) fails :conflict
+  expect receiver.readings(0) == before
+}
+
+test "a payload of the wrong size is refused, even with a good checksum" {
+  link = Link(boiler)
+  var forged = copy link.encode(0, temperatures).row[..22]
+  forged.grow_by(each(0, 3, 5), 0)
+  forged.put_le32(crc.crc32c(0, forged))
+  var receiver = Receiver(link)
+  expect receiver.receive(forged) fails :damaged
+}

@@ -1,0 +1,76 @@
+// Collects a stream's packets, in any order, and says what's known of each batch.
+
+must only panic explicitly
+
+import sorted { SortedMap }
+import ./batch { Batch, Description }
+import ./link { Link }
+import ./packet { Refusal }
+import ./packing { packed_size, unpack }
+import ./reading { Reading }
+
+pub type Receiver { link: Link, batches: SortedMap<u64, Batch> }
+  claim @batches.is_valid()
+  claim every entry in @batches.entries() { entry.value.is_valid(@link.coder, @link.batch_size) }
+
+pub fn Receiver.new(take link: Link) -> Receiver {
+  claim every number: u64 { not result.has_heard(number) }
+
+  Receiver { link, batches: SortedMap.new() }
+}
+
+// Whether either of a batch's packets has been accepted.
+spec fn Receiver.has_heard(self, number: u64) -> Bool { @batches.has(number) }
+
+// What's known of one reading.
+spec fn Receiver.reading(self, number: u64, i: Int) -> Reading {
+  require 0 <= i < @link.batch_size
+
+  known = @batches.get(number) else return :missing
+  known.reading(@link.coder, @link.batch_size, i)
+}
+
+// Takes in a packet, and returns the number of its batch. A duplicate is accepted, and changes
+// nothing.
+pub fn Receiver.receive(edit self, bytes: [u8]) -> u64 fails Refusal {
+  claim identical(@link, old @link)
+  claim every number: u64 {
+    if fails or number != result { @batches.get(number) == (old @batches).get(number) }
+  }
+
+  claim if succeeds { @has_heard(result) }
+  claim every number: u64 {
+    every i in 0..@link.batch_size { @reading(number, i).refines((old self).reading(number, i)) }
+  }
+
+  (number, description) = open_packet(@link, bytes)
+  if edit @batches.get(number) is some(known) {
+    known.add(@link.coder, description)
+  } else {
+    _ = @batches.put(number, Batch(@link.coder, description))
+  }
+
+  number
+}
+
+// Returns the number of a packet's batch, and its description of that batch.
+fn open_packet(link: Link, bytes: [u8]) -> (u64, Description) fails Refusal {
+  claim if succeeds { result.1.indexes.size == link.batch_size }
+
+  (header, payload) = packet.read(bytes)
+  if header.stream != link.stream { fail :other_stream(header.stream) }
+  if header.settings_checksum != link.settings_checksum { fail :other_settings }
+  if payload.size != packed_size(link.batch_size, link.coder.bits) { fail :damaged }
+  indexes = unpack(payload, link.batch_size, link.coder.bits)
+  (header.batch, Description { side: header.side, batch_checksum: header.batch_checksum, indexes })
+}
+
+// Returns what's known so far of each reading in a batch.
+pub fn Receiver.readings(self, number: u64) -> List<Reading> {
+  claim result.size == @link.batch_size
+  claim every i in 0..result.size { identical(result[i], @reading(number, i)) }
+  claim every each in result { (each is :missing) == not @has_heard(number) }
+
+  known = @batches.get(number) else return List.filled(@link.batch_size, Reading.missing)
+  known.readings(@link.coder, @link.batch_size)
+}
