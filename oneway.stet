@@ -20,6 +20,7 @@ pub type WrongBatchSize = link.WrongBatchSize
 
 pub type Receiver = receiver.Receiver
 pub type Refusal = packet.Refusal
+pub type Forgotten = receiver.Forgotten
 pub type Reading = reading.Reading
 pub type Interval = scale.Interval
 

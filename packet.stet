@@ -28,7 +28,8 @@ pub type Refusal =
   | unknown_version(u8)
   | other_stream(u32)
   | other_settings
-  | conflict  // It disagrees with an earlier packet that had the same batch number.
+  | conflict       // It disagrees with an earlier packet that had the same batch number.
+  | too_late(u64)  // Its batch, which has this number, has been forgotten.
 
 pub Refusal is Shown {
   fn text(self) -> Text {
@@ -38,6 +39,7 @@ pub Refusal is Shown {
       :other_stream(stream) => "the packet belongs to stream {stream}"
       :other_settings => "the packet's sender has different settings"
       :conflict => "the packet disagrees with an earlier one that had the same batch number"
+      :too_late(batch) => "the packet's batch, {batch}, has been forgotten"
     }
   }
 }

@@ -9,7 +9,14 @@ import ./packet { Refusal }
 import ./packing { packed_size, unpack }
 import ./reading { Reading }
 
-pub type Receiver { link: Link, batches: SortedMap<u64, Batch> }
+// A batch was asked for after the receiver had been told to forget it.
+pub data Forgotten { batch: u64 }
+
+pub Forgotten is Shown {
+  fn text(self) -> Text { "batch {@batch} has been forgotten" }
+}
+
+pub type Receiver { link: Link, batches: SortedMap<u64, Batch>, first_kept: u64 = 0 }
   claim @batches.is_valid()
   claim every entry in @batches.entries() { entry.value.is_valid(@link.coder, @link.batch_size) }
 
@@ -33,7 +40,7 @@ spec fn Receiver.reading(self, number: u64, i: Int) -> Reading {
 // Takes in a packet, and returns the number of its batch. A duplicate is accepted, and changes
 // nothing.
 pub fn Receiver.receive(edit self, bytes: [u8]) -> u64 fails Refusal {
-  claim identical(@link, old @link)
+  claim identical(@link, old @link), @first_kept == old @first_kept
   claim every number: u64 {
     if fails or number != result { @batches.get(number) == (old @batches).get(number) }
   }
@@ -44,6 +51,7 @@ pub fn Receiver.receive(edit self, bytes: [u8]) -> u64 fails Refusal {
   }
 
   (number, description) = open_packet(@link, bytes)
+  if number < @first_kept { fail :too_late(number) }
   if edit @batches.get(number) is some(known) {
     known.add(@link.coder, description)
   } else {
@@ -66,11 +74,27 @@ fn open_packet(link: Link, bytes: [u8]) -> (u64, Description) fails Refusal {
 }
 
 // Returns what's known so far of each reading in a batch.
-pub fn Receiver.readings(self, number: u64) -> List<Reading> {
-  claim result.size == @link.batch_size
-  claim every i in 0..result.size { identical(result[i], @reading(number, i)) }
-  claim every each in result { (each is :missing) == not @has_heard(number) }
+pub fn Receiver.readings(self, number: u64) -> List<Reading> fails Forgotten {
+  claim fails == (number < @first_kept)
+  claim if succeeds {
+    result.size == @link.batch_size
+      and every i in 0..result.size { identical(result[i], @reading(number, i)) }
+      and every reported in result { (reported is :missing) == not @has_heard(number) }
+  }
 
+  // To call it missing would take back what the receiver may already have reported.
+  if number < @first_kept { fail Forgotten { batch: number } }
   known = @batches.get(number) else return List.filled(@link.batch_size, Reading.missing)
   known.readings(@link.coder, @link.batch_size)
+}
+
+// Frees the batches whose numbers are less than this one, and refuses their packets from now on.
+pub fn Receiver.forget_before(edit self, number: u64) {
+  claim identical(@link, old @link), @first_kept == max(old @first_kept, number)
+  claim every kept: u64 {
+    if kept >= number { @batches.get(kept) == (old @batches).get(kept) }
+  }
+
+  @batches.remove_range(0, number)
+  @first_kept = max(@first_kept, number)
 }
