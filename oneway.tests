@@ -110,3 +110,64 @@ test "a payload of the wrong size is refused, even with a good checksum" {
   var receiver = Receiver(link)
   expect receiver.receive(forged) fails :damaged
 }
+
+type BatchNumber = u64 where it <= 2
+type Half = row | column
+
+type Event =
+  | arrives(BatchNumber, Half)
+  | arrives_damaged(BatchNumber, Half, u8)
+  | forget_before(BatchNumber)
+
+fn values_of(batch: u64) -> List<F64> { temperatures.map(value => value / F64(batch + 1)) }
+
+fn packet_of(link: Link, batch: u64, half: Half) -> List<u8> {
+  packets = link.encode(batch, values_of(batch))
+  if half == :row { packets.row } else { packets.column }
+}
+
+test "readings depend only on which packets have arrived, and never get wider" (
+  events: List<Event>,
+) {
+  link = Link(boiler)
+  var receiver = Receiver(link), arrived = Set<(u64, Half)>(), first_kept = u64(0)
+  for event in events {
+    before = copy receiver
+    match event {
+      :arrives(batch, half) if batch < first_kept => {
+        expect receiver.receive(packet_of(link, batch, half)) fails :too_late(_)
+      }
+      :arrives(batch, half) => {
+        expect receiver.receive(packet_of(link, batch, half)) == batch
+        _ = arrived.add((batch, half))
+      }
+      :arrives_damaged(batch, half, bit) => {
+        var bytes = packet_of(link, batch, half)
+        bytes[Int(bit) / 8 % bytes.size] ^= u8(1) << (bit % 8)
+        expect receiver.receive(bytes) fails :damaged
+      }
+      :forget_before(batch) => {
+        receiver.forget_before(batch)
+        first_kept = max(first_kept, batch)
+      }
+    }
+
+    for batch in first_kept..=2 {
+      halves = Half.all.filter(half => arrived.has((batch, half)))
+      once_each = receiver_of(link, halves.map(half => packet_of(link, batch, half)))
+      expect receiver.readings(batch) == once_each.readings(batch)
+      for i, reading in receiver.readings(batch) {
+        expect match reading {
+          :missing => halves.size == 0
+          :rough(interval) => halves.size == 1 and interval.has(values_of(batch)[i])
+          :fine(interval) => halves.size == 2 and interval.has(values_of(batch)[i])
+          :below(_) | :above(_) | :not_a_number => false
+        }
+
+        if before.readings(batch)[i].interval() is some(earlier) {
+          expect earlier.has(interval_of(reading).low) and earlier.has(interval_of(reading).high)
+        }
+      }
+    }
+  }
+}
