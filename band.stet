@@ -80,11 +80,11 @@ pub fn Band.place_of(self, cell: Cell) -> Place {
   claim @cell_at(result.row, result.column) == cell
 
   zigzag = cell / @width
-  step = cell % @width
+  step = cell - zigzag * @width
   diagonal = min(2 * step, 2 * (@width - step) - 1)
   Place {
-    row: u32(zigzag + @main_diagonal() - diagonal / 2),
-    column: u32(zigzag + (diagonal + 1) / 2),
+    row: u32(zigzag + @main_diagonal() - (diagonal >> 1)),
+    column: u32(zigzag + ((diagonal + 1) >> 1)),
   }
 }
 

@@ -13,18 +13,22 @@ pub fn pack(indexes: [u32], bits: IndexBits) -> List<u8> {
 
   claim result.size == (indexes.size * bits + 7) / 8
 
-  // Each pass stores a whole word and has no branch, so there's a spare word at the end.
-  size = packed_size(u32(indexes.size), bits)
-  var packed = List.filled(size + 8, u8(0))
-  var pending = u64(0)
+  var packed = List.filled(packed_size(u32(indexes.size), bits), u8(0))
+  var pending = u64(0), pending_bits = 0, at = 0
   for i, index in indexes {
-    first_bit = i * bits
-    pending |= u64(index) << (first_bit % 8)
-    packed.store_le64(first_bit / 8, pending)
-    pending >>= (first_bit % 8 + bits) / 8 * 8
+    invariant 0 <= pending_bits < 32 and 8 * at + pending_bits == i * bits
+
+    pending |= u64(index) << pending_bits
+    pending_bits += bits
+    if pending_bits >= 32 {
+      packed.store_le32(at, u32.wrap(pending))
+      pending >>= 32
+      pending_bits -= 32
+      at += 4
+    }
   }
 
-  packed.truncate(size)
+  packed[at..].copy_from(pending.le_bytes()[..packed.size - at])
   packed
 }
 
@@ -33,10 +37,12 @@ pub fn unpack(packed: [u8], count: u32, bits: IndexBits) -> List<u32> {
 
   claim result.size == count
 
+  // With a spare word at the end, even the last index can be read by a single load.
+  var padded = List.filled(packed.size + 8, u8(0))
+  padded[..packed.size].copy_from(packed)
   mask = (u64(1) << bits) - 1
   List.filled_by(count, i => {
     first_bit = i * bits
-    word = packed.le64(first_bit / 8) else packed[first_bit / 8..].load_le64_padded()
-    u32.wrap((word >> (first_bit % 8)) & mask)
+    u32.wrap((padded.load_le64(first_bit >> 3) >> (first_bit & 7)) & mask)
   })
 }

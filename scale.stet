@@ -33,7 +33,9 @@ pub fn Scale.of(low: F64, high: F64, cells: CellCount) -> Scale? {
 
 // Where a cell begins, and the one before it ends.
 fn Scale.edge(self, cell: Int) -> F64 {
-  if cell >= @cells { @high } else { min(@low + F64(cell) * @cell_size, @high) }
+  if cell >= @cells { return @high }
+  edge = @low + F64(cell) * @cell_size
+  if edge < @high { edge } else { @high }
 }
 
 pub fn Scale.interval_of(self, span: Span) -> Interval {
