@@ -39,9 +39,14 @@ pub spec fn Batch.reading(self, coder: Coder, size: Int, i: Int) -> Reading {
   }
 }
 
+pub spec fn Batch.holds(self, description: Description) -> Bool {
+  (if description.side == :row { @rows } else { @columns }) == description.indexes
+}
+
 // Starts a batch from the first of its descriptions to arrive.
 pub fn Batch.new(coder: Coder, take description: Description) -> Batch fails Refusal {
   claim if succeeds { result.is_valid(coder, old description.indexes.size) }
+  claim if succeeds { result.holds(old description) }
 
   Description { side, batch_checksum, indexes } = take description
   if not indexes.all(index => coder.is_index(side, index)) { fail :damaged }
@@ -58,7 +63,7 @@ pub fn Batch.add(edit self, coder: Coder, take description: Description) fails R
   proved require @is_valid(coder, description.indexes.size)
 
   claim @is_valid(coder, size)
-  claim if fails { self == old self }
+  claim if succeeds { @holds(old description) } else { self == old self }
   claim every i in 0..size {
     @reading(coder, size, i).refines((old self).reading(coder, size, i))
   }

@@ -67,6 +67,7 @@ pub fn Coder.decode_alone(self, side: Side, index: u32) -> Reading {
   require @is_index(side, index)
 
   claim result is not :missing and result.refines(result)
+  claim if result is :rough(interval) { interval == @scale.interval_of(@band.span(side, index)) }
 
   if index >= @band.size { return @decode_mark(index) }
   :rough(@scale.interval_of(@band.span(side, index)))
@@ -76,6 +77,10 @@ pub fn Coder.decode_pair(self, row: u32, column: u32) -> Reading {
   require @is_pair(row, column)
 
   claim result is not :missing and result.refines(result)
+  claim if result is :fine(interval) {
+    @band.cell_at(row, column) is some(only)
+      and interval == @scale.interval_of(Span { first: only, last: only })
+  }
 
   cell = @band.cell_at(row, column) else return @decode_mark(row)
   :fine(@scale.interval_of(Span { first: cell, last: cell }))

@@ -6,6 +6,9 @@
 
 pub module
 
+// This covers every module of the package, so no packet can crash a receiver.
+must only panic explicitly
+
 import ./link
 import ./packet
 import ./reading

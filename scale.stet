@@ -49,6 +49,7 @@ pub fn Scale.interval_of(self, span: Span) -> Interval {
 pub fn Scale.cell_of(self, value: F64) -> Cell {
   require @low <= value <= @high
 
+  claim terminates
   claim result < @cells
   claim @interval_of(Span { first: result, last: result }).has(value)
 
