@@ -22,3 +22,12 @@ SPEC.md is silent on these, so each has an answer that the owner may want to cha
 5. A reading is reported as missing exactly when neither of its descriptions arrived.
 6. A packet that's damaged, or meant for another receiver, is refused and changes nothing.
 7. My readings never take more bits than I budgeted.
+
+## Other rules
+- The range includes both its ends, and so does every interval.
+- The band is at most 255 cells wide, since a wider one only pays if less than about one packet in
+  two billion is lost. It also leaves the table's corners empty, so a link that expects no loss at
+  all gets at least one bit less of precision than its budget.
+- Two ends whose budgets or expected losses differ still work together if they come to the same
+  table. Otherwise the packets are refused.
+- Near the ends of the range, a rough interval can be a few cells wider than its row or column.
