@@ -83,7 +83,6 @@ pub proof fn span_covers_cell(scale: Scale, span: Span, cell: Cell) {
   claim outer.low <= inner.low <= inner.high <= outer.high
 
   edges_rise(scale, span.first, cell)
-  edges_rise(scale, cell, cell + 1)
   edges_rise(scale, cell + 1, span.last + 1)
 }
 
