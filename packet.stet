@@ -53,10 +53,40 @@ pub data Header {
   batch_checksum: u32,
 }
 
+// Whether a packet ends with the checksum of every byte before it.
+pub spec fn is_intact(packet: [u8]) -> Bool {
+  end = packet.size - 4
+  packet.size >= 26 and packet.load_le32(end) == crc.crc32c_of(0, packet[..end])
+}
+
+pub spec fn is_well_formed(packet: [u8]) -> Bool {
+  is_intact(packet) and packet[0] == 1 and packet[1] <= 1
+}
+
+// These two follow the format at the top of this file, and share nothing with `read` or `write`.
+pub spec fn header_of(packet: [u8]) -> Header {
+  require packet.size >= 26
+
+  Header {
+    side: if packet[1] == 0 { :row } else { :column },
+    stream: packet.load_le32(2),
+    settings_checksum: packet.load_le32(6),
+    batch: packet.load_le64(10),
+    batch_checksum: packet.load_le32(18),
+  }
+}
+
+pub spec fn payload_of(packet: [u8]) -> [u8] {
+  require packet.size >= 26
+
+  packet[22..packet.size - 4]
+}
+
 pub fn write(header: Header, payload: [u8]) -> List<u8> {
   require payload.size <= 4 << 32
 
   claim result.size == payload.size + overhead
+  claim is_well_formed(result), header_of(result) == header, payload_of(result) == payload
 
   var packet = List<u8>()
   packet.reserve(payload.size + overhead)
@@ -72,6 +102,12 @@ pub fn write(header: Header, payload: [u8]) -> List<u8> {
 
 // Returns a packet's header and its payload.
 pub fn read(packet: [u8]) -> (Header, [u8]) fails Refusal {
+  claim succeeds == is_well_formed(packet)
+  claim if not is_intact(packet) { fails :damaged }
+  claim if succeeds {
+    result.0 == header_of(packet) and result.1 == payload_of(packet)
+  }
+
   if packet.size < overhead { fail :damaged }
   end = packet.size - trailer_size
   if packet.load_le32(end) != crc.crc32c(0, packet[..end]) { fail :damaged }
@@ -85,4 +121,20 @@ pub fn read(packet: [u8]) -> (Header, [u8]) fails Refusal {
   }
 
   (header, packet[header_size..end])
+}
+
+// Damage to any one byte is always noticed, however long the packet is.
+pub proof fn changed_byte_shows(packet: [u8], at: Int, byte: u8) {
+  require is_intact(packet), 0 <= at < packet.size, byte != packet[at]
+
+  claim not is_intact(packet.with_item_at(at, byte))
+
+  end = packet.size - 4
+  changed = packet.with_item_at(at, byte)
+  if at < end {
+    prove changed[..end] == packet[..end].with_item_at(at, byte)
+    crc.crc32c_shows_change(0, packet[..end], at, byte)
+  } else {
+    prove changed[..end] == packet[..end]
+  }
 }

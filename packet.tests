@@ -10,6 +10,10 @@ fn sample() -> List<u8> {
   write(header, [0x5a])
 }
 
+fn long_sample(payload_size: Size) -> List<u8> {
+  write(read(sample()).0, List.filled_by(payload_size, i => u8.wrap(i * i / 7)))
+}
+
 // Returns the sample with one byte changed, and a checksum that matches.
 fn resealed(at: Int, byte: u8) -> List<u8> {
   var packet = sample()
@@ -46,4 +50,26 @@ test "a packet that's cut short, lengthened or has any bit flipped is refused" {
 test "an unknown version or side is refused" {
   expect read(resealed(0, 2)) fails :unknown_version(2)
   expect read(resealed(1, 2)) fails :damaged
+}
+
+test "damage is noticed anywhere in a long packet" {
+  size = each(39, 230, 1500, 70_000)
+  var packet = long_sample(size)
+  expect read(packet) succeeds
+  for at in 0..packet.size by 1 + size / 2000 {
+    for place in [at, packet.size - 1 - at] {
+      packet[place] ^= u8(1) << (at % 8)
+      expect read(packet) fails :damaged
+      packet[place] ^= u8(1) << (at % 8)
+    }
+
+    expect read(packet[..at]) fails :damaged
+  }
+}
+
+test "damage to any four bytes in a row is noticed" (burst: u32, place: u16) {
+  var packet = long_sample(1500)
+  at = Int(place) % (packet.size - 3)
+  packet.store_le32(at, packet.load_le32(at) ^ max(burst, 1))
+  expect read(packet) fails :damaged
 }
