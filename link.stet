@@ -3,9 +3,10 @@
 must only panic explicitly
 
 import crc
+import ./band { Side }
 import ./coder { Coder, IndexBits, table_size }
-import ./packet { Header }
-import ./packing { pack, packed_size }
+import ./packet { Header, header_of, is_well_formed, payload_of }
+import ./packing { index_at, pack, packed_size }
 import ./tuning { Loss, best_band }
 
 pub data Settings {
@@ -55,6 +56,7 @@ pub type Link {
 pub fn Link.new(settings: Settings) -> Link fails BadSetting {
   claim if succeeds { 2 * result.coder.bits <= settings.bit_budget }
   claim if succeeds { result.batch_size == settings.batch_size }
+  claim if succeeds { result.stream == settings.stream }
   claim if succeeds {
     result.coder.scale.low == settings.low and result.coder.scale.high == settings.high
   }
@@ -91,6 +93,33 @@ pub fn Link.band_width(self) -> Int { @coder.band.width }
 // The size in bytes of every packet.
 pub fn Link.packet_size(self) -> Size { packet.overhead + packed_size(@batch_size, @coder.bits) }
 
+// Whether the bytes are an undamaged packet that has this link's stream, settings and size.
+internal spec fn Link.owns(self, bytes: [u8]) -> Bool {
+  is_well_formed(bytes)
+    and header_of(bytes).stream == @stream
+    and header_of(bytes).settings_checksum == @settings_checksum
+    and bytes.size == 26 + (@batch_size * @coder.bits + 7) / 8
+}
+
+// Whether the bytes are this link's packet for one side of a batch with these values.
+internal spec fn Link.describes(self, bytes: [u8], batch: u64, side: Side, values: [F64]) -> Bool {
+  @owns(bytes)
+    and header_of(bytes).batch == batch
+    and header_of(bytes).side == side
+    and values.size == @batch_size
+    and every i in 0..values.size {
+      index_at(payload_of(bytes), @coder.bits, i) == @coder.encode(values[i]).index(side)
+    }
+}
+
+// Whether both packets have the checksum of every row and every column.
+spec fn Packets.are_tied(self) -> Bool {
+  require @row.size >= 26, @column.size >= 26
+
+  checksum = crc.crc32c_of(crc.crc32c_of(0, payload_of(@row)), payload_of(@column))
+  header_of(@row).batch_checksum == checksum and header_of(@column).batch_checksum == checksum
+}
+
 // Returns the two packets that describe a batch. Each batch of a stream needs its own number. To
 // leave a place in the batch empty, pass NaN.
 pub fn Link.encode(self, batch: u64, values: [F64]) -> Packets fails WrongBatchSize {
@@ -99,12 +128,20 @@ pub fn Link.encode(self, batch: u64, values: [F64]) -> Packets fails WrongBatchS
     result.row.size == @packet_size() and result.column.size == @packet_size()
   }
 
+  claim if succeeds { @describes(result.row, batch, :row, values) }
+  claim if succeeds { @describes(result.column, batch, :column, values) }
+  claim if succeeds { result.are_tied() }
+
   if values.size != @batch_size {
     fail WrongBatchSize { expected: @batch_size, found: values.size }
   }
 
   var rows = List.filled(values.size, u32(0)), columns = List.filled(values.size, u32(0))
   for i, value in values {
+    invariant every j in 0..i {
+      rows[j] == @coder.encode(values[j]).row and columns[j] == @coder.encode(values[j]).column
+    }
+
     place = @coder.encode(value)
     rows[i] = place.row
     columns[i] = place.column

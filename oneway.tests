@@ -1,4 +1,5 @@
 import crc
+import ./band { Place }
 
 const boiler = Settings {
   low: 0.0,
@@ -100,6 +101,28 @@ test "halves of two batches with one number aren't combined" {
   restarted = link.encode(0, [81.45, 0.0, 150.0, 42.42])
   expect receiver.receive(restarted.column) fails :conflict
   expect receiver.readings(0) == before
+}
+
+test "two long batches with one number are told apart, wherever their one difference is" {
+  link = Link(Settings { ..boiler, batch_size: 300 })
+  var values = List.filled(300, 81.3)
+  first = link.encode(0, values)
+
+  // One neighbor differs only in its row, and the other only in its column.
+  expect link.coder.encode(81.3) == Place { row: 137, column: 136 }
+  expect link.coder.encode(81.15) == Place { row: 136, column: 136 }
+  expect link.coder.encode(81.8) == Place { row: 137, column: 137 }
+  for neighbor in [81.15, 81.8] {
+    for i in 0..values.size {
+      values[i] = neighbor
+      second = link.encode(0, values)
+      values[i] = 81.3
+      for (kept, stray) in [(first.row, second.column), (first.column, second.row)] {
+        var receiver = receiver_of(link, [kept])
+        expect receiver.receive(stray) fails :conflict
+      }
+    }
+  }
 }
 
 test "a payload of the wrong size is refused, even with a good checksum" {
