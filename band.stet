@@ -29,6 +29,10 @@ pub type CellCount = Int where 1 <= it <= max_size * max_width
 pub type Cell = Int where 0 <= it < max_size * max_width
 pub type Side = row | column
 
+pub spec fn Side.other(self) -> Side {
+  if self == :row { :column } else { :row }
+}
+
 pub data Place { row: u32, column: u32 }
 
 pub fn Place.index(self, side: Side) -> u32 {

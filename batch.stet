@@ -11,7 +11,7 @@ import ./reading { Reading }
 pub data Description { side: Side, batch_checksum: u32, indexes: List<u32> }
 
 // It doesn't record which description came first, so the order can't affect a reading.
-pub type Batch { checksum: u32, rows: List<u32>?, columns: List<u32>? }
+pub type Batch { pub readonly checksum: u32, rows: List<u32>?, columns: List<u32>? }
 
 // Whether it has a description, and each of that many readings can be decoded.
 pub spec fn Batch.is_valid(self, coder: Coder, size: Int) -> Bool {
@@ -39,14 +39,34 @@ pub spec fn Batch.reading(self, coder: Coder, size: Int, i: Int) -> Reading {
   }
 }
 
+pub spec fn Batch.indexes(self, side: Side) -> List<u32>? {
+  if side == :row { @rows } else { @columns }
+}
+
 pub spec fn Batch.holds(self, description: Description) -> Bool {
-  (if description.side == :row { @rows } else { @columns }) == description.indexes
+  @indexes(description.side) == description.indexes and @checksum == description.batch_checksum
+}
+
+// Whether each of its indexes is one that some value has.
+pub spec fn Description.is_possible(self, coder: Coder) -> Bool {
+  every index in @indexes { coder.is_index(@side, index) }
+}
+
+// Whether a description could come from the same values as those that the batch has.
+pub spec fn Batch.agrees_with(self, coder: Coder, description: Description) -> Bool {
+  if description.batch_checksum != @checksum { return false }
+  if @indexes(description.side) is some(known) { return known == description.indexes }
+  rows = @rows else description.indexes
+  columns = @columns else description.indexes
+  rows.size == columns.size and every i in 0..rows.size { coder.is_pair(rows[i], columns[i]) }
 }
 
 // Starts a batch from the first of its descriptions to arrive.
 pub fn Batch.new(coder: Coder, take description: Description) -> Batch fails Refusal {
+  claim succeeds == (old description).is_possible(coder)
   claim if succeeds { result.is_valid(coder, old description.indexes.size) }
   claim if succeeds { result.holds(old description) }
+  claim if succeeds { result.indexes((old description.side).other()) is none }
 
   Description { side, batch_checksum, indexes } = take description
   if not indexes.all(index => coder.is_index(side, index)) { fail :damaged }
@@ -59,11 +79,14 @@ pub fn Batch.new(coder: Coder, take description: Description) -> Batch fails Ref
 // Adds a later description, which may be a duplicate.
 pub fn Batch.add(edit self, coder: Coder, take description: Description) fails Refusal {
   spec size = old description.indexes.size
+  spec other_side = (old description.side).other()
 
   proved require @is_valid(coder, description.indexes.size)
 
   claim @is_valid(coder, size)
+  claim succeeds == (old self).agrees_with(coder, old description)
   claim if succeeds { @holds(old description) } else { self == old self }
+  claim @indexes(other_side) == (old self).indexes(other_side)
   claim every i in 0..size {
     @reading(coder, size, i).refines((old self).reading(coder, size, i))
   }

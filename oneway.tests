@@ -92,6 +92,20 @@ test "a packet for another receiver is refused" {
   expect receiver.readings(0).all(reading => reading is :missing)
 }
 
+test "a stream that differs in any one bit is another stream" {
+  ours = each(u32(0), 0x1234_5678, u32.max_value())
+  var receiver = Receiver(Link(Settings { ..boiler, stream: ours }))
+  for bit in 0..32 {
+    theirs = ours ^ (u32(1) << bit)
+    stray = Link(Settings { ..boiler, stream: theirs }).encode(0, temperatures).row
+    expect stream_of(stray) == theirs
+    expect receiver.receive(stray) fails :other_stream(found) and found == theirs
+  }
+
+  expect receiver.receive(Link(Settings { ..boiler, stream: ours }).encode(0, temperatures).row)
+    == 0
+}
+
 test "halves of two batches with one number aren't combined" {
   link = Link(boiler)
   var receiver = receiver_of(link, [link.encode(0, temperatures).row])

@@ -5,8 +5,8 @@ must only panic explicitly
 import sorted { SortedMap }
 import ./batch { Batch, Description }
 import ./link { Link }
-import ./packet { Refusal }
-import ./packing { packed_size, unpack }
+import ./packet { Refusal, header_of, payload_of }
+import ./packing { index_at, packed_size, unpack }
 import ./reading { Reading }
 
 // A batch was asked for after the receiver had been told to forget it.
@@ -45,7 +45,9 @@ pub fn Receiver.receive(edit self, bytes: [u8]) -> u64 fails Refusal {
     if fails or number != result { @batches.get(number) == (old @batches).get(number) }
   }
 
-  claim if succeeds { @has_heard(result) }
+  // Only an undamaged packet with this receiver's stream and settings is ever accepted.
+  claim if succeeds { @link.owns(bytes) and result == header_of(bytes).batch }
+  claim if succeeds { @has_heard(result) and result >= @first_kept }
   claim every number: u64 {
     every i in 0..@link.batch_size { @reading(number, i).refines((old self).reading(number, i)) }
   }
@@ -61,9 +63,23 @@ pub fn Receiver.receive(edit self, bytes: [u8]) -> u64 fails Refusal {
   number
 }
 
+// Whether a packet has this description in it.
+spec fn carries(link: Link, bytes: [u8], description: Description) -> Bool {
+  link.owns(bytes)
+    and description.side == header_of(bytes).side
+    and description.batch_checksum == header_of(bytes).batch_checksum
+    and description.indexes.size == link.batch_size
+    and every i, index in description.indexes {
+      index == index_at(payload_of(bytes), link.coder.bits, i)
+    }
+}
+
 // Returns the number of a packet's batch, and its description of that batch.
 fn open_packet(link: Link, bytes: [u8]) -> (u64, Description) fails Refusal {
-  claim if succeeds { result.1.indexes.size == link.batch_size }
+  claim succeeds == link.owns(bytes)
+  claim if succeeds {
+    result.0 == header_of(bytes).batch and carries(link, bytes, result.1)
+  }
 
   (header, payload) = packet.read(bytes)
   if header.stream != link.stream { fail :other_stream(header.stream) }
