@@ -61,6 +61,12 @@ pub spec fn Batch.agrees_with(self, coder: Coder, description: Description) -> B
   rows.size == columns.size and every i in 0..rows.size { coder.is_pair(rows[i], columns[i]) }
 }
 
+// Whether each description that it has was made from these values.
+pub spec fn Batch.is_of(self, coder: Coder, values: [F64]) -> Bool {
+  (if @rows is some(rows) { coder.gives(rows, :row, values) } else { true })
+    and (if @columns is some(columns) { coder.gives(columns, :column, values) } else { true })
+}
+
 // Starts a batch from the first of its descriptions to arrive.
 pub fn Batch.new(coder: Coder, take description: Description) -> Batch fails Refusal {
   claim succeeds == (old description).is_possible(coder)
@@ -139,5 +145,19 @@ pub fn Batch.readings(self, coder: Coder, size: Size) -> List<Reading> {
     (some(rows), none) => rows.map(row => coder.decode_alone(:row, row))
     (none, some(columns)) => columns.map(column => coder.decode_alone(:column, column))
     (none, none) => never
+  }
+}
+
+// A description of the values that a batch was made from can always start it or be added to it.
+pub proof fn genuine_is_welcome(coder: Coder, description: Description, values: [F64]) {
+  require coder.gives(description.indexes, description.side, values)
+
+  claim description.is_possible(coder)
+  claim every known: Batch {
+    if known.is_valid(coder, values.size)
+        and known.is_of(coder, values)
+        and known.checksum == description.batch_checksum {
+      known.agrees_with(coder, description)
+    }
   }
 }

@@ -49,6 +49,12 @@ pub fn Coder.encode(self, value: F64) -> Place {
   Place { row: u32(@band.size + mark), column: u32(@band.size + mark) }
 }
 
+// Whether the indexes are these values' rows, or their columns.
+pub spec fn Coder.gives(self, indexes: [u32], side: Side, values: [F64]) -> Bool {
+  indexes.size == values.size
+    and every i in 0..values.size { indexes[i] == @encode(values[i]).index(side) }
+}
+
 fn Coder.is_mark(self, index: u32) -> Bool { @band.size <= index < @band.size + mark_count }
 
 // Whether an index can be decoded alone.

@@ -72,6 +72,19 @@ test "any float at all is reported truly" (value: F64) {
   }
 }
 
+test "a batch is accepted however far it is from those that were forgotten" {
+  link = Link(boiler)
+  first_kept = each(u64(0), 5, 1_799_000_000_000)
+  var receiver = Receiver(link)
+  receiver.forget_before(first_kept)
+  for batch in List.filled_by(64, bit => first_kept + (u64(1) << bit)) + [u64.max_value()] {
+    packets = link.encode(batch, temperatures)
+    expect receiver.readings(batch)[0] is :missing
+    expect receiver.receive(packets.column) == batch and receiver.receive(packets.row) == batch
+    expect receiver.readings(batch)[0] is :fine(interval) and interval.has(temperatures[0])
+  }
+}
+
 test "a packet for another receiver is refused" {
   var receiver = Receiver(Link(boiler))
   stray = Link(Settings { ..boiler, stream: 3 }).encode(0, temperatures).row

@@ -3,7 +3,8 @@
 must only panic explicitly
 
 import sorted { SortedMap }
-import ./batch { Batch, Description }
+import ./band { Side }
+import ./batch { Batch, Description, genuine_is_welcome }
 import ./link { Link }
 import ./packet { Refusal, header_of, payload_of }
 import ./packing { index_at, packed_size, unpack }
@@ -29,6 +30,27 @@ pub fn Receiver.new(take link: Link) -> Receiver {
 // Whether either of a batch's packets has been accepted.
 spec fn Receiver.has_heard(self, number: u64) -> Bool { @batches.has(number) }
 
+// Whether a batch's row packet has been accepted, or its column packet.
+internal spec fn Receiver.has_side(self, number: u64, side: Side) -> Bool {
+  @batches.get(number) is some(known) and known.indexes(side) is not none
+}
+
+// Whether whatever it has of a batch was made from these values, and has this checksum.
+internal spec fn Receiver.is_true_to(self, number: u64, values: [F64], checksum: u32) -> Bool {
+  known = @batches.get(number) else return true
+  known.is_of(@link.coder, values) and known.checksum == checksum
+}
+
+// Whether the bytes are a packet that was made from these values, for a batch that's neither
+// forgotten nor in use for other values.
+internal spec fn Receiver.awaits(self, bytes: [u8], values: [F64]) -> Bool {
+  if not @link.owns(bytes) { return false }
+  header = header_of(bytes)
+  @link.describes(bytes, header.batch, header.side, values)
+    and header.batch >= @first_kept
+    and @is_true_to(header.batch, values, header.batch_checksum)
+}
+
 // What's known of one reading.
 spec fn Receiver.reading(self, number: u64, i: Int) -> Reading {
   require 0 <= i < @link.batch_size
@@ -48,11 +70,33 @@ pub fn Receiver.receive(edit self, bytes: [u8]) -> u64 fails Refusal {
   // Only an undamaged packet with this receiver's stream and settings is ever accepted.
   claim if succeeds { @link.owns(bytes) and result == header_of(bytes).batch }
   claim if succeeds { @has_heard(result) and result >= @first_kept }
+  claim if succeeds {
+    every side: Side {
+      @has_side(result, side)
+        == (side == header_of(bytes).side or (old self).has_side(result, side))
+    }
+  }
+
+  // A genuine packet is always accepted, and is stored as it was sent.
+  claim every values: List<F64> {
+    if (old self).awaits(bytes, values) { succeeds and @awaits(bytes, values) }
+  }
+
   claim every number: u64 {
     every i in 0..@link.batch_size { @reading(number, i).refines((old self).reading(number, i)) }
   }
 
   (number, description) = open_packet(@link, bytes)
+  prove every values: List<F64> {
+    if @awaits(bytes, values) {
+      @link.coder.gives(description.indexes, description.side, values)
+        and description.is_possible(@link.coder)
+        and if @batches.get(number) is some(known) { known.agrees_with(@link.coder, description) }
+    }
+  } by {
+    genuine_is_welcome(@link.coder, description, values)
+  }
+
   if number < @first_kept { fail :too_late(number) }
   if edit @batches.get(number) is some(known) {
     known.add(@link.coder, description)
