@@ -1,4 +1,5 @@
 import crc
+import random
 import ./band { Place }
 
 const boiler = Settings {
@@ -219,5 +220,75 @@ test "readings depend only on which packets have arrived, and never get wider" (
         }
       }
     }
+  }
+}
+
+type Budget = Int where 4 <= it <= 64
+type Percent = Int where 0 <= it <= 100
+type SmallBatchSize = Int where 1 <= it <= 40
+
+const ranges = [(0.0, 150.0), (-273.15, -0.1), (1e308, 1.7e308), (0.0, 1e-290), (1e15, 1e15 + 1.0)]
+
+// About half are inside the range.
+fn mixed_values(settings: Settings, edit rng: random.Rng) -> List<F64> {
+  Settings { low, high, .. } = settings
+  unusual = [low, high, low.nextafter(-F64.infinity()), F64.infinity(), F64.nan()]
+  List.filled_by(settings.batch_size, _ => match rng.below(4) {
+    0 => unusual[rng.below(unusual.size)]
+    1 => F64.from_bits(rng.next())
+    else => low + (high - low) * rng.float()
+  })
+}
+
+// Whether it's the right kind of reading for a value and that many packets, and is true.
+fn is_right(reading: Reading, value: F64, settings: Settings, packet_count: Int) -> Bool {
+  is_in_range = settings.low <= value <= settings.high
+  match reading {
+    :missing => packet_count == 0
+    :rough(interval) => packet_count == 1 and is_in_range and interval.low <= value <= interval.high
+    :fine(interval) => packet_count == 2 and is_in_range and interval.low <= value <= interval.high
+    :below(limit) => packet_count > 0 and limit == settings.low and value < limit
+    :above(limit) => packet_count > 0 and limit == settings.high and value > limit
+    :not_a_number => packet_count > 0 and value.is_nan()
+  }
+}
+
+test "with any settings, batch numbers and values, order and duplicates make no difference" (
+  bit_budget: Budget,
+  loss: Percent,
+  batch_size: SmallBatchSize,
+  stream: u32,
+  batches: Set<u64>,
+  seed: u64,
+) {
+  var rng = random.new(seed)
+  (low, high) = ranges[rng.below(ranges.size)]
+  settings = Settings {
+    low,
+    high,
+    bit_budget,
+    expected_loss: F64(loss) / 100.0,
+    batch_size,
+    stream,
+  }
+
+  link = Link(settings)
+
+  var sent = List<(u64, List<F64>, Int)>(), survivors = List<List<u8>>()
+  for batch in batches {
+    values = mixed_values(settings, edit rng)
+    packets = link.encode(batch, values)
+    kept = [packets.row, packets.column].filter(_ => rng.chance(0.7))
+    sent.push((batch, values, kept.size))
+    survivors.extend(kept)
+  }
+
+  var jumbled = survivors.flat_map(bytes => List.filled(1 + rng.below(3), bytes))
+  rng.shuffle(edit jumbled)
+  (orderly, disorderly) = (receiver_of(link, survivors), receiver_of(link, jumbled))
+  for (batch, values, packet_count) in sent {
+    readings = disorderly.readings(batch)
+    expect readings == orderly.readings(batch) and readings.size == batch_size
+    for i, reading in readings { expect is_right(reading, values[i], settings, packet_count) }
   }
 }

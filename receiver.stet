@@ -17,7 +17,11 @@ pub Forgotten is Shown {
   fn text(self) -> Text { "batch {@batch} has been forgotten" }
 }
 
-pub type Receiver { link: Link, batches: SortedMap<u64, Batch>, first_kept: u64 = 0 }
+pub type Receiver {
+  internal readonly link: Link,
+  batches: SortedMap<u64, Batch>,
+  internal readonly first_kept: u64 = 0,
+}
   claim @batches.is_valid()
   claim every entry in @batches.entries() { entry.value.is_valid(@link.coder, @link.batch_size) }
 
