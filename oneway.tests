@@ -289,6 +289,11 @@ test "with any settings, batch numbers and values, order and duplicates make no 
   for (batch, values, packet_count) in sent {
     readings = disorderly.readings(batch)
     expect readings == orderly.readings(batch) and readings.size == batch_size
-    for i, reading in readings { expect is_right(reading, values[i], settings, packet_count) }
+    for i, reading in readings {
+      expect is_right(reading, values[i], settings, packet_count)
+      if reading is :rough(interval) | :fine(interval) {
+        expect reading.estimate() is some(middle) and interval.low <= middle <= interval.high
+      }
+    }
   }
 }

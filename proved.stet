@@ -126,6 +126,9 @@ pub proof fn values_are_reported(link: Link, number: u64, values: [F64], events:
   claim if arrived == 0 { reported is :missing } else { reported.reports(values[i]) }
   claim (reported is :rough(_)) == (is_in_range and arrived == 1)
   claim (reported is :fine(_)) == (is_in_range and arrived == 2)
+  claim if reported is :rough(ends) | :fine(ends) {
+    link.coder.scale.low <= ends.low and ends.high <= link.coder.scale.high and ends.has_size()
+  }
 
   either_reports_value(link.coder, values[i], :row)
   either_reports_value(link.coder, values[i], :column)

@@ -25,6 +25,18 @@ pub fn Reading.interval(self) -> Interval? {
 
 // Returns the middle of a rough or fine reading's interval, and none for any other.
 pub fn Reading.estimate(self) -> F64? {
+  claim (result is not none) == (self is :rough(_) | :fine(_))
+
+  // The prover can't follow the rounding closely enough for the upper end.
+  claim if result is some(middle) and @interval() is some(ends) and ends.has_size() {
+    ends.low <= middle
+  }
+
+  tested claim if result is some(middle) and @interval() is some(ends) and ends.has_size() {
+    middle <= ends.high
+  }
+
+  // The sum of the two ends could overflow.
   match self {
     :rough(interval) | :fine(interval) => interval.low + (interval.high - interval.low) / 2.0
     :missing | :below(_) | :above(_) | :not_a_number => none

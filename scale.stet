@@ -9,6 +9,9 @@ pub data Interval { low: F64, high: F64 }
 
 pub fn Interval.has(self, value: F64) -> Bool { @low <= value <= @high }
 
+// Whether its ends are in order, and an F64 can hold the distance between them.
+pub spec fn Interval.has_size(self) -> Bool { @low <= @high and (@high - @low).is_finite() }
+
 pub type Scale {
   pub readonly low: F64,
   pub readonly high: F64,
@@ -16,7 +19,7 @@ pub type Scale {
   cell_size: F64,
   cells_per_unit: F64,
 }
-  claim @low.is_finite(), @high.is_finite(), @low < @high
+  claim @low.is_finite(), @high.is_finite(), @low < @high, (@high - @low).is_finite()
   claim @cell_size.is_finite(), @cell_size > 0.0
 
 // Returns none if the range is empty, or if an F64 can't hold its size or a cell's.
@@ -41,6 +44,15 @@ fn Scale.edge(self, cell: Int) -> F64 {
 pub fn Scale.interval_of(self, span: Span) -> Interval {
   claim if span.first <= span.last { result.low <= result.high } by {
     edges_rise(self, span.first, span.last + 1)
+  }
+
+  claim @low <= result.low, result.high <= @high
+  claim if span.first <= span.last { result.has_size() } by {
+    edges_rise(self, span.first, span.last + 1)
+    prove @low <= result.low <= result.high <= @high
+    prove result.high - result.low <= @high - result.low
+    prove @high - result.low <= @high - @low
+    prove 0.0 <= result.high - result.low
   }
 
   Interval { low: @edge(span.first), high: @edge(span.last + 1) }
