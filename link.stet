@@ -54,7 +54,10 @@ pub type Link {
 }
 
 pub fn Link.new(settings: Settings) -> Link fails BadSetting {
-  claim if succeeds { 2 * result.coder.bits <= settings.bit_budget }
+  claim if succeeds {
+    settings.bit_budget - 1 <= 2 * result.coder.bits <= settings.bit_budget
+  }
+
   claim if succeeds { result.batch_size == settings.batch_size }
   claim if succeeds { result.stream == settings.stream }
   claim if succeeds {

@@ -297,3 +297,81 @@ test "with any settings, batch numbers and values, order and duplicates make no 
     }
   }
 }
+
+fn size_of(reading: Reading) -> F64 { interval_of(reading).high - interval_of(reading).low }
+
+// The readings from the row packet, from the column packet, and from both.
+fn each_way(link: Link, values: [F64]) -> (List<Reading>, List<Reading>, List<Reading>) {
+  Packets { row, column } = link.encode(0, values)
+  (
+    receiver_of(link, [row]).readings(0),
+    receiver_of(link, [column]).readings(0),
+    receiver_of(link, [row, column]).readings(0),
+  )
+}
+
+test "a fine interval is narrower than a rough one, and a rough one is narrower than the range" {
+  (low, high) = each((0.0, 150.0), (-273.15, -0.1), (1e308, 1.7e308), (0.0, 1e-290))
+  expected_loss = each(0.0, 0.00001, 0.001, 0.01, 0.1, 0.4)
+  values = List.filled_by(200, i => low + (high - low) / 199.0 * F64(i)).map(v => min(v, high))
+  for bit_budget in [6, 7, 8, 10, 12, 16, 17, 24, 32, 48, 64] {
+    link = Link(Settings { low, high, bit_budget, expected_loss, batch_size: values.size })
+    (by_row, by_column, by_both) = each_way(link, values)
+    for i, fine in by_both {
+      rough_sizes = [size_of(by_row[i]), size_of(by_column[i])]
+      sharpened = rough_sizes.count(size => size > 1.5 * size_of(fine))
+      is_at_end = interval_of(fine).low == low or interval_of(fine).high == high
+      expect size_of(fine) > 0.0 and rough_sizes.all(size => size < high - low)
+      expect sharpened == 2 or (sharpened == 1 and is_at_end)
+    }
+  }
+}
+
+test "a second packet sharpens a reading at every budget from 6, up to an expected loss of 0.4" {
+  bit_budget = each(6..=64)
+  for percent in 1..=40 {
+    width =
+      Link(Settings { ..boiler, bit_budget, expected_loss: F64(percent) / 100.0 }).band_width()
+    expect 2 <= width <= 4
+  }
+}
+
+test "intervals still narrow when a cell is only 1e-14 of the range's larger end" {
+  // There are 1,004 cells.
+  low = each(1.0, -1.9, 1e15, 1e308)
+  high = low + low.abs() * 1.01e-11
+  values = List.filled_by(1002, i => low + (high - low) / 1004.0 * (F64(i) + 1.5))
+  link = Link(Settings { ..boiler, low, high, batch_size: values.size })
+  (by_row, by_column, by_both) = each_way(link, values)
+  for i, fine in by_both {
+    expect 0.0 < size_of(fine) < size_of(by_row[i]) < high - low
+    expect size_of(fine) < size_of(by_column[i]) < high - low
+  }
+}
+
+// The next four are the exceptions that README.md lists.
+test "with a budget of 4 or 5, every interval is the whole range" {
+  link = Link(Settings { ..boiler, bit_budget: each(4, 5), expected_loss: each(0.0, 0.01, 1.0) })
+  (by_row, by_column, by_both) = each_way(link, temperatures)
+  expect (by_row + by_column + by_both).all(reading => size_of(reading) == 150.0)
+}
+
+test "when nearly every packet is expected to be lost, the second one sharpens nothing" {
+  (bit_budget, expected_loss) = each((6, 0.43), (8, 0.73), (16, 0.98), (16, 1.0))
+  link = Link(Settings { ..boiler, bit_budget, expected_loss })
+  (by_row, by_column, by_both) = each_way(link, temperatures)
+  expect link.band_width() == 1
+  expect by_row.map(interval_of) == by_both.map(interval_of)
+  expect by_column.map(interval_of) == by_both.map(interval_of)
+}
+
+test "when no loss is expected, one packet alone says very little" {
+  (_, by_column, _) = each_way(Link(Settings { ..boiler, expected_loss: 0.0 }), temperatures)
+  expect by_column[0] is :rough(rough) and rough.low == 0.0 and rough.high.to_fixed(2) == "129.93"
+}
+
+test "when cells are smaller than the gaps between floats, a second packet may sharpen nothing" {
+  link = Link(Settings { ..boiler, low: 1e15, high: 1e15 + 1.0, batch_size: 1 })
+  (by_row, _, by_both) = each_way(link, [1e15 + 0.5])
+  expect interval_of(by_row[0]) == interval_of(by_both[0])
+}
