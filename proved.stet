@@ -127,7 +127,8 @@ pub proof fn values_are_reported(link: Link, number: u64, values: [F64], events:
   claim (reported is :rough(_)) == (is_in_range and arrived == 1)
   claim (reported is :fine(_)) == (is_in_range and arrived == 2)
   claim if reported is :rough(ends) | :fine(ends) {
-    link.coder.scale.low <= ends.low and ends.high <= link.coder.scale.high and ends.has_size()
+    link.coder.scale.low <= ends.low <= values[i] <= ends.high <= link.coder.scale.high
+      and ends.has_size()
   }
 
   either_reports_value(link.coder, values[i], :row)

@@ -81,6 +81,15 @@ pub fn Receiver.receive(edit self, bytes: [u8]) -> u64 fails Refusal {
     }
   }
 
+  // Packets whose batch checksums differ are never combined.
+  claim if succeeds and (old @batches).get(result) is some(earlier) {
+    earlier.checksum == header_of(bytes).batch_checksum
+  }
+
+  claim if succeeds {
+    @batches.get(result) is some(stored) and stored.checksum == header_of(bytes).batch_checksum
+  }
+
   // A genuine packet is always accepted, and is stored as it was sent.
   claim every values: List<F64> {
     if (old self).awaits(bytes, values) { succeeds and @awaits(bytes, values) }
