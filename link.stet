@@ -141,10 +141,6 @@ pub fn Link.encode(self, batch: u64, values: [F64]) -> Packets fails WrongBatchS
 
   var rows = List.filled(values.size, u32(0)), columns = List.filled(values.size, u32(0))
   for i, value in values {
-    invariant every j in 0..i {
-      rows[j] == @coder.encode(values[j]).row and columns[j] == @coder.encode(values[j]).column
-    }
-
     place = @coder.encode(value)
     rows[i] = place.row
     columns[i] = place.column

@@ -130,11 +130,5 @@ pub proof fn changed_byte_shows(packet: [u8], at: Int, byte: u8) {
   claim not is_intact(packet.with_item_at(at, byte))
 
   end = packet.size - 4
-  changed = packet.with_item_at(at, byte)
-  if at < end {
-    prove changed[..end] == packet[..end].with_item_at(at, byte)
-    crc.crc32c_shows_change(0, packet[..end], at, byte)
-  } else {
-    prove changed[..end] == packet[..end]
-  }
+  if at < end { crc.crc32c_shows_change(0, packet[..end], at, byte) }
 }

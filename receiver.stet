@@ -100,6 +100,8 @@ pub fn Receiver.receive(edit self, bytes: [u8]) -> u64 fails Refusal {
   }
 
   (number, description) = open_packet(@link, bytes)
+
+  // None of the checks below can refuse a genuine packet.
   prove every values: List<F64> {
     if @awaits(bytes, values) {
       @link.coder.gives(description.indexes, description.side, values)
@@ -107,6 +109,7 @@ pub fn Receiver.receive(edit self, bytes: [u8]) -> u64 fails Refusal {
         and if @batches.get(number) is some(known) { known.agrees_with(@link.coder, description) }
     }
   } by {
+    // Its indexes and the stored ones were made from the same values.
     genuine_is_welcome(@link.coder, description, values)
   }
 

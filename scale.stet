@@ -48,7 +48,6 @@ pub fn Scale.interval_of(self, span: Span) -> Interval {
 
   claim @low <= result.low, result.high <= @high
   claim if span.first <= span.last { result.has_size() } by {
-    edges_rise(self, span.first, span.last + 1)
     prove @low <= result.low <= result.high <= @high
     prove result.high - result.low <= @high - result.low
     prove @high - result.low <= @high - @low

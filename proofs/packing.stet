@@ -112,7 +112,6 @@ proof fn finishing_keeps_indexes(
   rest = pending >> (8 * (packed.size - at))
   low_bits.flush_keeps_bits(packed, before, at, pending, pending_bits, packed.size - at)
   prove every i in 0..indexes.size { index_at(packed, bits, i) == indexes[i] } by {
-    prove i * bits + bits <= 8 * at + pending_bits
     low_bits.matching_bits_give_same_number(
       packed,
       packed.size,
