@@ -13,15 +13,21 @@ SPEC.md is silent on these, so each has an answer that the owner may want to cha
 - **What if a sender uses one batch number for two different batches?** No receiver can then both
   ignore the order and never widen an interval. It keeps the batch that it saw first, and refuses
   the other as a conflict.
+- **Should settings be refused if they can't give "useful alone and sharper together"?** A budget of
+  4 or 5 can't, and nor can an expected loss near 0 or 1, or cells as small as the gaps between
+  floats. They're accepted, since their intervals are still true. README.md lists them.
 
 ## Rules that must always hold
 1. The interval that I'm given contains the value that was measured.
-2. Either packet alone gives me a rough value, and both give me a fine one.
+2. Either packet alone gives me a rough value, and both give me a fine one. A fine interval is
+   narrower than a rough one, and a rough one than the range, except where README.md says.
 3. Another packet never widens an interval.
 4. The order in which packets arrive, and any duplicates, make no difference.
 5. A reading is reported as missing exactly when neither of its descriptions arrived.
 6. A packet that's damaged, or meant for another receiver, is refused and changes nothing.
 7. My readings never take more bits than I budgeted.
+8. A packet that my sender made is accepted, unless I've forgotten its batch or reused its number.
+9. An estimate lies in its reading's interval.
 
 ## Other rules
 - The range includes both its ends, and so does every interval.

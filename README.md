@@ -2,6 +2,7 @@
 Sends measurements over a link where nothing can be requested again. Each value is rounded to a
 cell in a banded table, and the cell's row and column travel in different packets. Either packet
 gives a rough value, and both give a fine one. Each comes as an interval that contains the true value.
+A few extreme settings blunt that, as "Where it isn't sharper" says.
 
 Add it with `stet add PATH/TO/THIS/FOLDER plant/oneway`.
 
@@ -70,25 +71,69 @@ Sending an 8-bit value twice would give 0.59, whether one copy arrived or both.
 On one core of a Xeon server, bench/main.stet encodes a reading in about 12 ns, takes it in from a
 packet in 2 ns, and decodes it in 4 ns.
 
+## Where it isn't sharper
+With a budget of 6 or more and an expected loss of at most 0.4, a fine interval is narrower than
+either rough one, and a rough one is narrower than the range. These are the exceptions, and the
+settings to avoid. The intervals still contain their values.
+
+- **A budget of 4 or 5** leaves room for only one cell, so every rough or fine interval is the whole
+  range. A reading only says whether its value was in range.
+- **A very high expected loss** gives a `band_width()` of 1. Both packets then say the same, so the
+  second sharpens nothing. That starts at about 0.42 for 6 bits, 0.72 for 8 and 0.98 for 16.
+- **An expected loss of 0,** or very near it, gives a band so wide that one packet can say almost
+  nothing. With 16 bits and a range of 0 to 150, the column alone gives 0 to 129.93 for 81.3.
+- **The range's first or last cell** may be alone in its row or its column. That packet's rough
+  interval is then already as narrow as the fine one.
+- **Cells near the size of the gaps between floats** have edges that round together, so a rough
+  interval may equal the fine one, as on a range of 1e15 to 1e15 + 1. Keep a cell at least 1e-14
+  times the size of the range's larger end.
+
 ## What's proved
-For every setting and every float, with rounding taken into account:
-- A value's row, its column, and the two together each decode to an interval that contains it, or
-  to "not a number" if it was NaN. For a value in range, one alone is rough and the pair is fine.
-- A fine interval is one cell, and a rough one is at most (width² + 1) / 2 cells.
-- No packet, whatever its bytes, widens an interval or makes a reading missing again. One that's
-  refused changes no batch, and one that's accepted changes only its own.
-- A batch's readings are missing exactly when none of its packets has been accepted. Forgetting old
-  batches leaves the newer ones alone.
+These hold for every setting and every float, with rounding taken into account. They're about calls
+that return, and say nothing of running out of memory.
+
+**From `encode` to `readings`** (proved.stet). Encode any batch, and give a new receiver for the same
+link its packets in any order, with any losses and duplicates. Mix in any other bytes, and forget
+any older batches along the way. Then:
+- Each of the batch's own packets is accepted, every time.
+- If neither arrived, its readings are missing. Otherwise each has an interval that contains its
+  value, or is "not a number" if that was NaN.
+- A value in range is rough if one arrived and fine if both did, and its interval is in the range.
+- The readings depend only on which of the two arrived.
+
+That stops at other bytes that pass for this batch, by having its stream, number, size and settings'
+checksum, and a good checksum of their own. A forgery could, as could a reused batch number or very
+unlucky damage. It's proved that these never do: a packet of another batch or stream, one that's cut
+short or lengthened, and one with a single byte changed.
+
+**For any bytes at all:**
+- No packet widens an interval or makes a reading missing again. One that's refused changes no
+  batch, and one that's accepted changes only its own.
+- A packet is only accepted if its size, all of its stream and its settings' checksum are the
+  receiver's, and it ends with the CRC-32C of every byte before that.
+- Two packets are only combined if they have the same batch checksum, and `encode` computes that
+  over every row and every column.
+- A kept batch's readings are missing exactly when none of its packets has been accepted. Forgetting
+  old batches leaves the newer ones alone.
 - Merging two descriptions of a batch gives the same result in either order, or is refused in both.
-  Merging either of them again changes nothing (proved.stet).
-- Each packet has exactly `packet_size()` bytes, and a reading's two indexes fit in the budget.
+  Merging either of them again changes nothing.
 - No index, sum or shift in the package can panic.
 
+**Sizes:**
+- Each packet has exactly `packet_size()` bytes, and a reading's two indexes fit in the budget.
+- A fine interval is one cell, and a rough one is at most (width² + 1) / 2 cells.
+- With a budget of 6 or more, a rough interval has fewer cells than the range. With a width of 2 or
+  more, it has more than one, except perhaps for a value in the first or last cell. Even there, one
+  of the two has more.
+- A rough or fine reading has an estimate, which is never below its interval.
+
 ## What's only tested
-- That rows and columns get from `encode` to the receiver intact: packing, framing, and accepting
-  every genuine packet. The first proof above needs this to hold from end to end.
-- That damaged and stray packets are refused. The checksums have 32 bits, so about one in four
-  billion of those that are damaged at random would get through.
-- That a whole receiver ignores order and duplicates, on generated histories of arrivals.
-- That cells are of equal size, and that the chosen width is a good one. On small tables, its mean
-  squared error is within 2% of the best width's.
+- That an estimate is its interval's middle, and is never above it. The tests include ends that are
+  adjacent floats, and ends near the largest float.
+- That cells are of equal size, so that fewer cells make a narrower interval.
+- That the width is 2 or more where it's promised above, and is a good one. On small tables, its
+  mean squared error is within 2% of the best width's.
+- That damage to more than one byte is refused, that different settings have different checksums,
+  and that two batches with one number do. The checksums have 32 bits, so about one random case in
+  four billion would get through.
+- That valid settings are accepted, and which `Refusal` or `BadSetting` is given.
