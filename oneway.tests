@@ -106,6 +106,13 @@ test "a packet for another receiver is refused" {
   expect receiver.readings(0).all(reading => reading is :missing)
 }
 
+test "ends whose settings differ work together if they come to the same table" {
+  packets =
+    Link(Settings { ..boiler, bit_budget: 17, expected_loss: 0.008 }).encode(0, temperatures)
+  receiver = receiver_of(Link(boiler), [packets.row, packets.column])
+  expect receiver.readings(0)[0] is :fine(fine) and fine.has(81.3)
+}
+
 test "a stream that differs in any one bit is another stream" {
   ours = each(u32(0), 0x1234_5678, u32.max_value())
   var receiver = Receiver(Link(Settings { ..boiler, stream: ours }))
