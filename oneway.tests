@@ -356,22 +356,18 @@ test "intervals still narrow when a cell is only 1e-14 of the range's larger end
   }
 }
 
-// The next four are the exceptions that README.md lists.
-test "with a budget of 4 or 5, every interval is the whole range" {
-  link = Link(Settings { ..boiler, bit_budget: each(4, 5), expected_loss: each(0.0, 0.01, 1.0) })
-  (by_row, by_column, by_both) = each_way(link, temperatures)
-  expect (by_row + by_column + by_both).all(reading => size_of(reading) == 150.0)
+test "a budget that has room for only one cell is refused" {
+  expect Link(Settings { ..boiler, bit_budget: each(4, 5) }) fails :bit_budget
 }
 
-test "when nearly every packet is expected to be lost, the second one sharpens nothing" {
+test "the second packet sharpens a reading even when most are expected to be lost" {
   (bit_budget, expected_loss) = each((6, 0.43), (8, 0.73), (16, 0.98), (16, 1.0))
-  link = Link(Settings { ..boiler, bit_budget, expected_loss })
-  (by_row, by_column, by_both) = each_way(link, temperatures)
-  expect link.band_width() == 1
-  expect by_row.map(interval_of) == by_both.map(interval_of)
-  expect by_column.map(interval_of) == by_both.map(interval_of)
+  link = Link(Settings { ..boiler, bit_budget, expected_loss, batch_size: 1 })
+  (by_row, by_column, by_both) = each_way(link, [81.3])
+  expect size_of(by_both[0]) < 0.6 * min(size_of(by_row[0]), size_of(by_column[0]))
 }
 
+// The next two are exceptions that README.md lists.
 test "when no loss is expected, one packet alone says very little" {
   (_, by_column, _) = each_way(Link(Settings { ..boiler, expected_loss: 0.0 }), temperatures)
   expect by_column[0] is :rough(rough) and rough.low == 0.0 and rough.high.to_fixed(2) == "129.93"
