@@ -334,6 +334,25 @@ test "a fine interval is narrower than a rough one, and a rough one is narrower 
   }
 }
 
+type AnyBudget = Int where -1 <= it <= 66
+
+test "whatever settings are accepted, each packet narrows a reading" (
+  bit_budget: AnyBudget,
+  loss: Percent,
+  place: Percent,
+) {
+  settings = Settings { ..boiler, bit_budget, expected_loss: F64(loss) / 100.0, batch_size: 1 }
+  link = Link(settings) catch :bit_budget {
+    expect not (6 <= bit_budget <= 64)
+    return
+  }
+
+  (by_row, by_column, by_both) = each_way(link, [1.5 * F64(place)])
+  rough_sizes = [size_of(by_row[0]), size_of(by_column[0])]
+  expect rough_sizes.all(size => size < 150.0)
+  expect rough_sizes.any(size => size > 1.5 * size_of(by_both[0]))
+}
+
 test "a second packet sharpens a reading at every budget from 6, up to an expected loss of 0.4" {
   bit_budget = each(6..=64)
   for percent in 1..=40 {
