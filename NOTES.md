@@ -13,9 +13,9 @@ SPEC.md is silent on these, so each has an answer that the owner may want to cha
 - **What if a sender uses one batch number for two different batches?** No receiver can then both
   ignore the order and never widen an interval. It keeps the batch that it saw first, and refuses
   the other as a conflict.
-- **Should settings be refused if they can't give "useful alone and sharper together"?** A budget of
-  4 or 5 can't, and nor can an expected loss near 0 or 1, or cells as small as the gaps between
-  floats. They're accepted, since their intervals are still true. README.md lists them.
+- **Should settings be refused if they can't give "useful alone and sharper together"?** An expected
+  loss near 0 can't, and nor can cells as small as the gaps between floats. They're accepted, since
+  their intervals are still true. README.md lists them.
 
 ## Rules that must always hold
 1. The interval that I'm given contains the value that was measured.
@@ -31,6 +31,8 @@ SPEC.md is silent on these, so each has an answer that the owner may want to cha
 
 ## Other rules
 - The range includes both its ends, and so does every interval.
+- The band is at least 2 cells wide, so that the second packet sharpens a reading. That holds even
+  where so much loss is expected that sending one index twice would give a smaller average error.
 - The band is at most 255 cells wide, since a wider one only pays if less than about one packet in
   two billion is lost. It also leaves the table's corners empty, so a link that expects no loss at
   all gets at least one bit less of precision than its budget.

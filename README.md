@@ -56,7 +56,7 @@ demo/main.stet is a longer program, with a link that loses, repeats and reorders
   the top of packet.stet.
 
 ## What a budget buys
-`bit_budget` is from 4 to 64 bits a reading, and each packet gets half. A packet also has 26 bytes
+`bit_budget` is from 6 to 64 bits a reading, and each packet gets half. A packet also has 26 bytes
 of framing. With 16 bits and a range of 0 to 150:
 
 | Expected loss | Band's width | Fine interval | Rough interval, at most |
@@ -72,14 +72,9 @@ On one core of a Xeon server, bench/main.stet encodes a reading in about 12 ns, 
 packet in 2 ns, and decodes it in 4 ns.
 
 ## Where it isn't sharper
-With a budget of 6 or more and an expected loss of at most 0.4, a fine interval is narrower than
-either rough one, and a rough one is narrower than the range. These are the exceptions, and the
-settings to avoid. The intervals still contain their values.
+A fine interval is narrower than either rough one, and a rough one is narrower than the range. These
+are the exceptions, and the settings to avoid. The intervals still contain their values.
 
-- **A budget of 4 or 5** leaves room for only one cell, so every rough or fine interval is the whole
-  range. A reading only says whether its value was in range.
-- **A very high expected loss** gives a `band_width()` of 1. Both packets then say the same, so the
-  second sharpens nothing. That starts at about 0.42 for 6 bits, 0.72 for 8 and 0.98 for 16.
 - **An expected loss of 0,** or very near it, gives a band so wide that one packet can say almost
   nothing. With 16 bits and a range of 0 to 150, the column alone gives 0 to 129.93 for 81.3.
 - **The range's first or last cell** may be alone in its row or its column. That packet's rough
@@ -122,17 +117,16 @@ short or lengthened, and one with a single byte changed.
 **Sizes:**
 - Each packet has exactly `packet_size()` bytes, and a reading's two indexes fit in the budget.
 - A fine interval is one cell, and a rough one is at most (width² + 1) / 2 cells.
-- With a budget of 6 or more, a rough interval has fewer cells than the range. With a width of 2 or
-  more, it has more than one, except perhaps for a value in the first or last cell. Even there, one
-  of the two has more.
+- A rough interval has fewer cells than the range. It has more than one, except perhaps for a value
+  in the first or last cell. Even there, one of the two has more.
 - A rough or fine reading has an estimate, which is never below its interval.
 
 ## What's only tested
 - That an estimate is its interval's middle, and is never above it. The tests include ends that are
   adjacent floats, and ends near the largest float.
 - That cells are of equal size, so that fewer cells make a narrower interval.
-- That the width is 2 or more where it's promised above, and is a good one. On small tables, its
-  mean squared error is within 2% of the best width's.
+- That the width is a good one. On small tables, its mean squared error is within 2% of that of the
+  best width from 2 up.
 - That damage to more than one byte is refused, that different settings have different checksums,
   and that two batches with one number do. The checksums have 32 bits, so about one random case in
   four billion would get through.

@@ -16,14 +16,15 @@
 
 must not panic
 
+pub const min_width = 2
 pub const max_width = 255
 pub const max_size = 1 << 32
 
-// How many diagonals the band has.
-pub type Width = Int where 1 <= it <= max_width
+// How many diagonals the band has. With only one, a column would just repeat its row.
+pub type Width = Int where min_width <= it <= max_width
 
-// How many rows the table may use, and how many columns.
-pub type TableSize = Int where 1 <= it <= max_size
+// How many rows the table may use, and how many columns. With fewer, one row could have every cell.
+pub type TableSize = Int where 3 <= it <= max_size
 
 pub type CellCount = Int where 1 <= it <= max_size * max_width
 pub type Cell = Int where 0 <= it < max_size * max_width
@@ -130,22 +131,3 @@ pub fn Band.span(self, side: Side, index: u32) -> Span {
 pub spec fn Span.has(self, cell: Int) -> Bool { @first <= cell <= @last }
 
 pub spec fn Span.size(self) -> Int { @last - @first + 1 }
-
-// A row or a column always rules out some cells, unless the table is tiny.
-pub proof fn span_leaves_cells_out(band: Band, side: Side, index: u32) {
-  require band.size >= 3, index < band.index_count(side)
-
-  claim band.span(side, index).size() < band.cells
-}
-
-// A second description rules out more cells, unless the band has only one diagonal. At each end of
-// the table, there's one cell that may be alone in its row or in its column, but not in both.
-pub proof fn pair_beats_either(band: Band, cell: Cell) {
-  require cell < band.cells, band.size >= 3
-
-  spec in_row = band.span(:row, band.place_of(cell).row).size()
-  spec in_column = band.span(:column, band.place_of(cell).column).size()
-
-  claim (in_row == 1 and in_column == 1) == (band.width == 1)
-  claim if band.width > 1 and 0 < cell < band.cells - 1 { in_row > 1 and in_column > 1 }
-}

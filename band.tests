@@ -33,8 +33,8 @@ test "the table in the comment" {
 }
 
 test "every small table agrees with one that's drawn in full" {
-  for size in 1..=14 {
-    for width in 1..=size {
+  for size in 3..=14 {
+    for width in 2..=size {
       band = Band.new(size, width)
       places = walk(size, width)
       expect List.filled_by(band.cells, cell => band.place_of(cell)) == places
@@ -48,7 +48,7 @@ test "every small table agrees with one that's drawn in full" {
 }
 
 test "away from the corners, a span runs from its line's first cell to its last" {
-  for width in 1..=20 {
+  for width in 2..=20 {
     band = Band.new(64, width)
     places = walk(64, width)
     for side in Side.all {

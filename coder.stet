@@ -14,8 +14,8 @@ const above_mark = 1
 const not_a_number_mark = 2
 const mark_count = 3
 
-// The size of one description of one value.
-pub type IndexBits = Int where 2 <= it <= 32
+// The size of one description of one value. Two bits would leave just one index beside the marks.
+pub type IndexBits = Int where 3 <= it <= 32
 
 pub fn table_size(bits: IndexBits) -> TableSize { (1 << bits) - mark_count }
 

@@ -13,7 +13,7 @@ pub data Settings {
   // The range of the values that the sensor can measure.
   low: F64,
   high: F64,
-  // How many bits a reading may take, in its two descriptions together. From 4 to 64.
+  // How many bits a reading may take, in its two descriptions together. From 6 to 64.
   bit_budget: Int,
   // The chance that a packet is lost, from 0 to 1.
   expected_loss: F64,
@@ -30,7 +30,7 @@ pub BadSetting is Shown {
     match self {
       :range =>
         "low must be less than high, and an F64 must hold the size of the range and of a cell"
-      :bit_budget => "bit_budget must be from 4 to 64"
+      :bit_budget => "bit_budget must be from 6 to 64"
       :expected_loss => "expected_loss must be from 0 to 1"
       :batch_size => "batch_size must be from 1 to {u32.max_value()}"
     }
@@ -64,7 +64,7 @@ pub fn Link.new(settings: Settings) -> Link fails BadSetting {
     result.coder.scale.low == settings.low and result.coder.scale.high == settings.high
   }
 
-  if not (4 <= settings.bit_budget <= 64) { fail :bit_budget }
+  if not (6 <= settings.bit_budget <= 64) { fail :bit_budget }
   if not (1 <= settings.batch_size <= u32.max_value()) { fail :batch_size }
   loss = Loss.of(settings.expected_loss) else fail :expected_loss
   bits: IndexBits = settings.bit_budget / 2

@@ -21,7 +21,7 @@ test "a batch, worked by hand" {
 }
 
 test "the two packets keep to the budget, and use all of an even one" {
-  bit_budget = each(4..=64)
+  bit_budget = each(6..=64)
   packets = Link(Settings { ..small, bit_budget, batch_size: 8 }).encode(0, [1.0; 8])
   payload_size = packets.row.size + packets.column.size - 2 * 26
   expect payload_size == bit_budget - bit_budget % 2
@@ -29,7 +29,7 @@ test "the two packets keep to the budget, and use all of an even one" {
 
 test "bad settings are refused by name" {
   expect Link(Settings { ..small, high: each(0.0, -1.0, F64.nan(), F64.infinity()) }) fails :range
-  expect Link(Settings { ..small, bit_budget: each(3, 65) }) fails :bit_budget
+  expect Link(Settings { ..small, bit_budget: each(5, 65) }) fails :bit_budget
   expect Link(Settings { ..small, expected_loss: each(-0.1, 1.1, F64.nan()) }) fails :expected_loss
   expect Link(Settings { ..small, batch_size: each(0, 1 << 32) }) fails :batch_size
 }

@@ -38,7 +38,7 @@ test "a reading is missing, then rough, then fine" {
 }
 
 test "at every budget, intervals contain their values and are as narrow as promised" {
-  bit_budget = each(4..=64)
+  bit_budget = each(6..=64)
   link = Link(Settings {
     low: -40.0,
     high: 125.0,
@@ -230,7 +230,7 @@ test "readings depend only on which packets have arrived, and never get wider" (
   }
 }
 
-type Budget = Int where 4 <= it <= 64
+type Budget = Int where 6 <= it <= 64
 type Percent = Int where 0 <= it <= 100
 type SmallBatchSize = Int where 1 <= it <= 40
 
@@ -319,7 +319,7 @@ fn each_way(link: Link, values: [F64]) -> (List<Reading>, List<Reading>, List<Re
 
 test "a fine interval is narrower than a rough one, and a rough one is narrower than the range" {
   (low, high) = each((0.0, 150.0), (-273.15, -0.1), (1e308, 1.7e308), (0.0, 1e-290))
-  expected_loss = each(0.0, 0.00001, 0.001, 0.01, 0.1, 0.4)
+  expected_loss = each(0.0, 0.00001, 0.001, 0.01, 0.1, 0.4, 0.75, 1.0)
   values = List.filled_by(200, i => low + (high - low) / 199.0 * F64(i)).map(v => min(v, high))
   for bit_budget in [6, 7, 8, 10, 12, 16, 17, 24, 32, 48, 64] {
     link = Link(Settings { low, high, bit_budget, expected_loss, batch_size: values.size })
@@ -353,9 +353,9 @@ test "whatever settings are accepted, each packet narrows a reading" (
   expect rough_sizes.any(size => size > 1.5 * size_of(by_both[0]))
 }
 
-test "a second packet sharpens a reading at every budget from 6, up to an expected loss of 0.4" {
+test "at every budget, an expected loss of 1% or more gives a narrow band" {
   bit_budget = each(6..=64)
-  for percent in 1..=40 {
+  for percent in 1..=100 {
     width =
       Link(Settings { ..boiler, bit_budget, expected_loss: F64(percent) / 100.0 }).band_width()
     expect 2 <= width <= 4

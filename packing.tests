@@ -23,7 +23,7 @@ test "packing agrees with a plain version, and unpacking undoes it" (
 }
 
 test "every size of index, ending at every place in a word" {
-  for bits in 2..=32 {
+  for bits in 3..=32 {
     for count in 0..=33 {
       indexes = List.filled_by(count, i => u32(((1 << bits) - 1) / (1 + i % 3)))
       expect pack(indexes, bits) == pack_bit_by_bit(indexes, bits)

@@ -1,7 +1,7 @@
 // Chooses the band's width. A wider band fits more cells in the same table, which sharpens a fine
 // value, but it puts more cells in each row and column, which blurs a rough one.
 
-import ./band { Band, Side, TableSize, max_width }
+import ./band { Band, Side, TableSize, max_width, min_width }
 
 const max_samples = 32
 
@@ -12,8 +12,8 @@ pub type Loss = F64 where 0.0 <= it <= 1.0
 pub fn best_band(size: TableSize, loss: Loss) -> Band {
   claim result.size == size
 
-  var best = Band.new(size, 1), least = expected_error(best, loss)
-  for width in 2..=min(size, max_width) {
+  var best = Band.new(size, min_width), least = expected_error(best, loss)
+  for width in min_width + 1..=min(size, max_width) {
     band = Band.new(size, width)
     error = expected_error(band, loss)
     if error < least { (best, least) = (band, error) }
