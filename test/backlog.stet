@@ -1,4 +1,4 @@
-// Checks that a receiver doesn't slow down as it keeps more batches.
+// Checks that no call on a receiver slows down as it keeps more batches.
 
 import oneway { Link, Receiver, Settings }
 
@@ -7,16 +7,47 @@ const large_backlog = 1_000_000
 const calls_per_round = 200
 const rounds = 10
 
-// Cache misses can cost a few times more. Visiting the whole backlog costs hundreds of times more.
+// Cache misses can cost a few times more. Visiting the whole backlog costs about 100 times more.
 const allowed_slowdown = 20
 
+// The backlog has every second number from this one, which leaves room before it and inside it.
+const oldest = 1_799_000_000_000
+
+type Call =
+  | receive_newest
+  | receive_oldest
+  | receive_between
+  | receive_second_half
+  | receive_duplicate
+  | get_readings
+  | forget_none
+  | forget_one
+
+// Makes the nth call of one kind.
+fn perform(call: Call, n: u64, edit receiver: Receiver, link: Link, backlog: u64) {
+  middle = oldest + backlog - rounds * calls_per_round + 2 * n
+  match call {
+    :receive_newest => _ = receiver.receive(link.encode(oldest + 2 * backlog + n, [1.0]).row)
+    :receive_oldest => _ = receiver.receive(link.encode(oldest - 1 - n, [1.0]).row)
+    :receive_between => _ = receiver.receive(link.encode(middle + 1, [1.0]).row)
+    :receive_second_half => _ = receiver.receive(link.encode(middle, [1.0]).column)
+    :receive_duplicate => _ = receiver.receive(link.encode(middle, [1.0]).row)
+    :get_readings => if receiver.readings(middle)[0] is :missing { panic("a batch was lost") }
+    :forget_none => receiver.forget_before(n)
+    :forget_one => receiver.forget_before(oldest + 2 * n + 1)
+  }
+}
+
 // Returns the time of the quickest round, since other programs can only make a round slower.
-fn time_forgetting(link: Link, backlog: u64) -> Duration {
+fn time_of(call: Call, link: Link, backlog: u64) -> Duration {
   var receiver = Receiver(link), quickest = 1h
-  for batch in 0..backlog { _ = receiver.receive(link.encode(batch, [1.0]).row) }
+  for i in 0..backlog { _ = receiver.receive(link.encode(oldest + 2 * i, [1.0]).row) }
   for round in 0..u64(rounds) {
     start = Clock.monotonic()
-    for i in 0..u64(calls_per_round) { receiver.forget_before(round * calls_per_round + i + 1) }
+    for i in 0..u64(calls_per_round) {
+      perform(call, round * calls_per_round + i, edit receiver, link, backlog)
+    }
+
     quickest = min(quickest, Clock.monotonic() - start)
   }
 
@@ -25,8 +56,15 @@ fn time_forgetting(link: Link, backlog: u64) -> Duration {
 
 fn main() -> u8 {
   link = Link(Settings { low: 0.0, high: 9.0, bit_budget: 16, expected_loss: 0.01, batch_size: 1 })
-  (small, large) = (time_forgetting(link, small_backlog), time_forgetting(link, large_backlog))
-  if large <= small * allowed_slowdown { return 0 }
-  Log.line("forgetting took {small} with a small backlog, but {large} with a large one")
-  1
+  var code = u8(0)
+  for call in Call.all {
+    (small, large) = (time_of(call, link, small_backlog), time_of(call, link, large_backlog))
+    Console.print("{call.name}: {small} with a small backlog, and {large} with a large one")
+    if large > small * allowed_slowdown {
+      Log.line("{call.name} slows down as the backlog grows")
+      code = 1
+    }
+  }
+
+  code
 }
