@@ -171,6 +171,12 @@ pub fn Receiver.forget_before(edit self, number: u64) {
     if kept >= number { @batches.get(kept) == (old @batches).get(kept) }
   }
 
-  @batches.remove_range(0, number)
+  // `remove_range` would visit the whole map, even to remove one batch.
+  while @batches.first() is some(oldest) and oldest.key < number {
+    decreases @batches.size
+
+    _ = @batches.pop_first()
+  }
+
   @first_kept = max(@first_kept, number)
 }

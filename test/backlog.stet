@@ -10,6 +10,9 @@ const rounds = 10
 // Cache misses can cost a few times more. Visiting the whole backlog costs about 100 times more.
 const allowed_slowdown = 20
 
+// A round that's quicker than this is too few of the clock's ticks to compare.
+const shortest_time = 10us
+
 // The backlog has every second number from this one, which leaves room before it and inside it.
 const oldest = 1_799_000_000_000
 
@@ -60,7 +63,7 @@ fn main() -> u8 {
   for call in Call.all {
     (small, large) = (time_of(call, link, small_backlog), time_of(call, link, large_backlog))
     Console.print("{call.name}: {small} with a small backlog, and {large} with a large one")
-    if large > small * allowed_slowdown {
+    if large > max(small, shortest_time) * allowed_slowdown {
       Log.line("{call.name} slows down as the backlog grows")
       code = 1
     }
