@@ -109,7 +109,7 @@ short or lengthened, and one with a single byte changed.
 - Two packets are only combined if they have the same batch checksum, and `encode` computes that
   over every row and every column.
 - A kept batch's readings are missing exactly when none of its packets has been accepted. Forgetting
-  old batches leaves the newer ones alone.
+  old batches drops them all, and leaves the newer ones alone.
 - Merging two descriptions of a batch gives the same result in either order, or is refused in both.
   Merging either of them again changes nothing.
 - No index, sum or shift in the package can panic.

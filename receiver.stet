@@ -24,6 +24,8 @@ pub type Receiver {
 }
   claim @batches.is_valid()
   claim every entry in @batches.entries() { entry.value.is_valid(@link.coder, @link.batch_size) }
+  // A forgotten batch takes no memory.
+  claim every entry in @batches.entries() { entry.key >= @first_kept }
 
 pub fn Receiver.new(take link: Link) -> Receiver {
   claim every number: u64 { not result.has_heard(number) }
