@@ -106,6 +106,8 @@ short or lengthened, and one with a single byte changed.
   batch, and one that's accepted changes only its own.
 - A packet is only accepted if its size, all of its stream and its settings' checksum are the
   receiver's, and it ends with the CRC-32C of every byte before that.
+- `stream_of` gives the stream of any packet that has a good checksum and a known format, and
+  refuses all other bytes.
 - Two packets are only combined if they have the same batch checksum, and `encode` computes that
   over every row and every column.
 - A kept batch's readings are missing exactly when none of its packets has been accepted. Forgetting

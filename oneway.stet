@@ -10,7 +10,7 @@ pub module
 must only panic explicitly
 
 import ./link
-import ./packet
+import ./packet { header_of, is_well_formed }
 import ./reading
 import ./receiver
 import ./scale
@@ -28,4 +28,9 @@ pub type Reading = reading.Reading
 pub type Interval = scale.Interval
 
 // Returns the stream that a packet belongs to, so that it can be given to that stream's receiver.
-pub fn stream_of(bytes: [u8]) -> u32 fails Refusal { packet.read(bytes).0.stream }
+pub fn stream_of(bytes: [u8]) -> u32 fails Refusal {
+  claim succeeds == is_well_formed(bytes)
+  claim if succeeds { result == header_of(bytes).stream }
+
+  packet.read(bytes).0.stream
+}

@@ -127,6 +127,12 @@ test "a stream that differs in any one bit is another stream" {
     == 0
 }
 
+test "a damaged packet isn't taken for some other stream's" {
+  var bytes = Link(boiler).encode(0, temperatures).row
+  bytes[each(0..bytes.size)] ^= 1
+  expect stream_of(bytes) fails :damaged
+}
+
 test "halves of two batches with one number aren't combined" {
   link = Link(boiler)
   var receiver = receiver_of(link, [link.encode(0, temperatures).row])
