@@ -94,6 +94,7 @@ any older batches along the way. Then:
 - If neither arrived, its readings are missing. Otherwise each has an interval that contains its
   value, or is "not a number" if that was NaN.
 - A value in range is rough if one arrived and fine if both did, and its interval is in the range.
+- A value out of range is reported as below or above it, with the limit that it passed.
 - The readings depend only on which of the two arrived.
 
 That stops at other bytes that pass for this batch, by having its stream, number, size and settings'

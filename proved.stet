@@ -131,6 +131,11 @@ pub proof fn values_are_reported(link: Link, number: u64, values: [F64], events:
       and ends.has_size()
   }
 
+  claim (reported == :below(link.coder.scale.low))
+    == (arrived > 0 and values[i] < link.coder.scale.low)
+  claim (reported == :above(link.coder.scale.high))
+    == (arrived > 0 and values[i] > link.coder.scale.high)
+
   either_reports_value(link.coder, values[i], :row)
   either_reports_value(link.coder, values[i], :column)
 }
