@@ -117,6 +117,10 @@ short or lengthened, and one with a single byte changed.
   Merging either of them again changes nothing.
 - No index, sum or shift in the package can panic.
 
+**Settings:**
+- A budget, expected loss or batch size is refused if it's outside its limits, and is never blamed
+  otherwise. Nor is a range that lies within ±1e50 and is at least 1e-50 wide.
+
 **Sizes:**
 - Each packet has exactly `packet_size()` bytes, and a reading's two indexes fit in the budget.
 - A fine interval is one cell, and a rough one is at most (width² + 1) / 2 cells.
@@ -133,4 +137,4 @@ short or lengthened, and one with a single byte changed.
 - That damage to more than one byte is refused, that different settings have different checksums,
   and that two batches with one number do. The checksums have 32 bits, so about one random case in
   four billion would get through.
-- That valid settings are accepted, and which `Refusal` or `BadSetting` is given.
+- Which `Refusal` is given, and that ranges beyond the limits under "Settings" are accepted.

@@ -54,6 +54,19 @@ pub type Link {
 }
 
 pub fn Link.new(settings: Settings) -> Link fails BadSetting {
+  spec has_budget = 6 <= settings.bit_budget <= 64
+  spec has_loss = 0.0 <= settings.expected_loss <= 1.0
+  spec has_batch_size = 1 <= settings.batch_size < 1 << 32
+  spec has_range =
+    -1e50 <= settings.low and settings.high <= 1e50 and settings.high - settings.low >= 1e-50
+
+  // A setting is only blamed if it's at fault. Most ranges beyond these limits work too.
+  claim if fails :bit_budget { not has_budget }
+  claim if fails :expected_loss { not has_loss }
+  claim if fails :batch_size { not has_batch_size }
+  claim if fails :range { not has_range }
+  claim if succeeds { has_budget and has_loss and has_batch_size }
+
   claim if succeeds {
     settings.bit_budget - 1 <= 2 * result.coder.bits <= settings.bit_budget
   }
