@@ -106,6 +106,22 @@ test "a packet for another receiver is refused" {
   expect receiver.readings(0).all(reading => reading is :missing)
 }
 
+test "a packet is refused if its range differs, even if only in a sign" {
+  limits = [-150.0, -40.0, -0.25, 0.0, 0.25, 40.0, 150.0]
+  var links = List<Link>()
+  for i, high in limits {
+    for low in limits[..i] { links.push(Link(Settings { ..boiler, low, high })) }
+  }
+
+  for i, sender in links {
+    stray = sender.encode(0, temperatures).row
+    for other in links[..i] {
+      var receiver = Receiver(other)
+      expect receiver.receive(stray) fails :other_settings
+    }
+  }
+}
+
 test "ends whose settings differ work together if they come to the same table" {
   packets =
     Link(Settings { ..boiler, bit_budget: 17, expected_loss: 0.008 }).encode(0, temperatures)
@@ -402,4 +418,19 @@ test "when cells are smaller than the gaps between floats, a second packet may s
   link = Link(Settings { ..boiler, low: 1e15, high: 1e15 + 1.0, batch_size: 1 })
   (by_row, _, by_both) = each_way(link, [1e15 + 0.5])
   expect interval_of(by_row[0]) == interval_of(by_both[0])
+}
+
+test "each failure says what went wrong" {
+  expect "{Refusal.damaged}" == "the packet is damaged"
+  expect "{Refusal.unknown_version(2)}" == "the packet has version 2 of the format, and not 1"
+  expect "{Refusal.other_stream(7)}" == "the packet belongs to stream 7"
+  expect "{Refusal.other_settings}" == "the packet's sender has different settings"
+  expect "{Refusal.conflict}".contains("the same batch number")
+  expect "{Refusal.too_late(5)}" == "the packet's batch, 5, has been forgotten"
+  expect "{Forgotten { batch: 5 }}" == "batch 5 has been forgotten"
+  expect "{WrongBatchSize { expected: 3, found: 2 }}" == "a batch has 3 readings, but 2 were given"
+  expect "{BadSetting.range}".starts_with("low must be less than high")
+  expect "{BadSetting.bit_budget}" == "bit_budget must be from 6 to 64"
+  expect "{BadSetting.expected_loss}" == "expected_loss must be from 0 to 1"
+  expect "{BadSetting.batch_size}" == "batch_size must be from 1 to 4294967295"
 }
