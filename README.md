@@ -52,6 +52,8 @@ demo/main.stet is a longer program, with a link that loses, repeats and reorders
 
 - **Send a batch's two packets apart,** in time or by route, so that one burst doesn't take both.
 - **Never use a batch number twice** in a stream, even after a restart. The time makes a good one.
+- **Give a stream a new number when you change its settings.** A receiver with the old settings then
+  always refuses the new packets, and doesn't have to rely on a checksum to notice.
 - **Packets aren't authenticated.** A checksum catches accidents, but not forgery. The format is at
   the top of packet.stet.
 
@@ -76,7 +78,8 @@ A fine interval is narrower than either rough one, and a rough one is narrower t
 are the exceptions, and the settings to avoid. The intervals still contain their values.
 
 - **An expected loss of 0,** or very near it, gives a band so wide that one packet can say almost
-  nothing. With 16 bits and a range of 0 to 150, the column alone gives 0 to 129.93 for 81.3.
+  nothing. With 16 bits and a range of 0 to 150, the column alone gives 0 to 129.93 for 81.3, and
+  the row alone gives an interval that's 149.41 wide for 100.
 - **The range's first or last cell** may be alone in its row or its column. That packet's rough
   interval is then already as narrow as the fine one.
 - **Cells near the size of the gaps between floats** have edges that round together, so a rough
@@ -118,8 +121,9 @@ short or lengthened, and one with a single byte changed.
 - No index, sum or shift in the package can panic.
 
 **Settings:**
-- A budget, expected loss or batch size is refused if it's outside its limits, and is never blamed
-  otherwise. Nor is a range that lies within ±1e50 and is at least 1e-50 wide.
+- Settings are refused unless the budget is from 6 to 64, the expected loss is from 0 to 1, and the
+  batch size is from 1 to 2³² − 1. Those are always accepted with a range that lies within ±1e50 and
+  is at least 1e-50 wide, and a `BadSetting` never names a setting that's within these limits.
 
 **Sizes:**
 - Each packet has exactly `packet_size()` bytes, and a reading's two indexes fit in the budget.
@@ -136,5 +140,8 @@ short or lengthened, and one with a single byte changed.
   best width from 2 up.
 - That damage to more than one byte is refused, that different settings have different checksums,
   and that two batches with one number do. The checksums have 32 bits, so about one random case in
-  four billion would get through.
+  four billion would get through. NOTES.md has two ranges that do.
+- That no call on a receiver slows down much as it keeps more batches, up to a million.
+- That the bands, bytes and intervals don't change from one version of this package to the next, for
+  a sample of settings with an expected loss of up to 0.4. The proofs are about a single version.
 - Which `Refusal` is given, and that ranges beyond the limits under "Settings" are accepted.

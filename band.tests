@@ -60,6 +60,22 @@ test "away from the corners, a span runs from its line's first cell to its last"
   }
 }
 
+test "near the corners, a span has less than half a band's width of cells to spare" {
+  for width in 2..=29 {
+    band = Band.new(29, width)
+    places = walk(29, width)
+    for side in Side.all {
+      indexes = places.map(place => place.index(side))
+      for index in 0..u32(band.index_count(side)) {
+        first = indexes.find(index) else panic("every line has a cell")
+        last = indexes.find_last_where(other => other == index) else panic("it has a first")
+        span = band.span(side, index)
+        expect 0 <= 2 * ((span.last - span.first) - (last - first)) < width
+      }
+    }
+  }
+}
+
 test "the ends of the largest table" {
   band = Band.new(max_size, max_width)
   for cell in [0, 1, band.cells - 2, band.cells - 1] {

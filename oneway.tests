@@ -410,8 +410,10 @@ test "the second packet sharpens a reading even when most are expected to be los
 
 // The next two are exceptions that README.md lists.
 test "when no loss is expected, one packet alone says very little" {
-  (_, by_column, _) = each_way(Link(Settings { ..boiler, expected_loss: 0.0 }), temperatures)
+  link = Link(Settings { ..boiler, expected_loss: 0.0, batch_size: 2 })
+  (by_row, by_column, _) = each_way(link, [81.3, 100.0])
   expect by_column[0] is :rough(rough) and rough.low == 0.0 and rough.high.to_fixed(2) == "129.93"
+  expect size_of(by_row[1]).to_fixed(2) == "149.41"
 }
 
 test "when cells are smaller than the gaps between floats, a second packet may sharpen nothing" {
