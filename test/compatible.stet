@@ -5,20 +5,35 @@
 import crc
 import oneway { Link, Receiver, Settings }
 
-// Each bit budget, with the fingerprint that it had when the format's version was 1.
-const pinned: List<(Int, u64)> = [
-  (6, 0x2ffe_7828_5cb2_b03d),
-  (8, 0x9d3f_91e0_1044_a066),
-  (10, 0x5739_8d79_e901_4300),
-  (12, 0x56a5_a78b_4e40_38be),
-  (14, 0x7edc_8810_b60c_4361),
-  (16, 0xc5e4_bd98_d6f5_ae96),
-  (18, 0x23cc_4bce_97af_437f),
-  (20, 0xc1ab_293b_08cb_19e8),
-  (24, 0x94eb_ed25_1eb5_387a),
-  (33, 0x1be5_21f9_b1fa_fb89),
-  (48, 0xe85d_e279_3040_c2da),
-  (64, 0x6f22_6328_48e5_ddc0),
+// A bit budget, the least and the most expected loss to try, and the fingerprint of those links.
+type Pin = (Int, F64, F64, u64)
+
+// These links have kept to a quarter of the range since before that was a rule, and their
+// fingerprints are from then.
+const original: List<Pin> = [
+  (6, 0.0635, 0.4, 0xd1bc_b9a1_40d6_50f8),
+  (8, 0.00114, 0.4, 0x9bae_0388_8070_9471),
+  (10, 7.15e-5, 0.4, 0xc4f0_06c3_fb2e_90a0),
+  (12, 4.66e-6, 0.4, 0x05f5_af6e_90ae_9fa6),
+  (14, 2.37e-7, 0.4, 0x7a5b_15c3_d764_31da),
+  (16, 1.35e-8, 0.4, 0x201c_1e1d_9860_9aaf),
+  (18, 8.68e-10, 0.4, 0xe854_e637_9774_c2d0),
+  (20, 0.0, 0.4, 0xc1ab_293b_08cb_19e8),
+  (24, 0.0, 0.4, 0x94eb_ed25_1eb5_387a),
+  (33, 0.0, 0.4, 0x1be5_21f9_b1fa_fb89),
+  (48, 0.0, 0.4, 0xe85d_e279_3040_c2da),
+  (64, 0.0, 0.4, 0x6f22_6328_48e5_ddc0),
+]
+
+// On these links, a rough interval can cover more than a quarter of the range.
+const too_wide: List<Pin> = [
+  (6, 0.0, 0.0634, 0x54b0_40ca_de1d_aa45),
+  (8, 0.0, 0.00113, 0xcb66_a4f2_7ffa_e733),
+  (10, 0.0, 7.14e-5, 0x9123_21f8_c471_652a),
+  (12, 0.0, 4.65e-6, 0x23ba_b1ad_281e_1e1d),
+  (14, 0.0, 2.36e-7, 0x5e12_86d9_c988_2948),
+  (16, 0.0, 1.34e-8, 0x54c7_1b3f_da97_3864),
+  (18, 0.0, 8.67e-10, 0xe36b_ff68_15d9_c4f0),
 ]
 
 const low = -40.1
@@ -46,15 +61,17 @@ fn fingerprint(bit_budget: Int, expected_loss: F64, earlier: u64) -> u64 {
 
 fn main() -> u8 {
   var code = u8(0)
-  for (bit_budget, expected) in pinned {
-    var found = fingerprint(bit_budget, 0.0, 0), loss = 0.4
+  for (bit_budget, least_loss, most_loss, expected) in original + too_wide {
+    var found = fingerprint(bit_budget, least_loss, 0), loss = 0.4
     while loss > 1e-10 {
-      found = fingerprint(bit_budget, loss, found)
+      if least_loss < loss <= most_loss { found = fingerprint(bit_budget, loss, found) }
       loss *= 0.9
     }
 
     if found != expected {
-      Log.line("with a budget of {bit_budget}, the fingerprint is now 0x{found.hex(16)}")
+      Log.line(
+        "{bit_budget} bits, from a loss of {least_loss}: the fingerprint is 0x{found.hex(16)}"
+      )
       code = 1
     }
   }
