@@ -1,3 +1,4 @@
+import codec
 import crc
 import random
 import ./band { Place }
@@ -408,14 +409,60 @@ test "the second packet sharpens a reading even when most are expected to be los
   expect size_of(by_both[0]) < 0.6 * min(size_of(by_row[0]), size_of(by_column[0]))
 }
 
-// The next two are exceptions that README.md lists.
-test "when no loss is expected, one packet alone says very little" {
-  link = Link(Settings { ..boiler, expected_loss: 0.0, batch_size: 2 })
-  (by_row, by_column, _) = each_way(link, [81.3, 100.0])
-  expect by_column[0] is :rough(rough) and rough.low == 0.0 and rough.high.to_fixed(2) == "129.93"
-  expect size_of(by_row[1]).to_fixed(2) == "149.41"
+fn ends_of(readings: [Reading]) -> Text {
+  Interval { low, high } = interval_of(readings[0])
+  "{low.to_fixed(4)} to {high.to_fixed(4)}"
 }
 
+test "when no loss is expected, one packet alone is still useful" {
+  link = Link(Settings { ..boiler, expected_loss: 0.0, batch_size: 1 })
+  (by_row, by_column, by_both) = each_way(link, [100.0])
+  expect ends_of(by_row) == "75.3695 to 112.6884"
+  expect ends_of(by_column) == "87.5579 to 124.1452"
+  expect ends_of(by_both) == "99.9951 to 100.0024"
+  expect link.band_width() == 101
+}
+
+test "with the smallest budget, one packet alone leaves exactly a quarter of the range" {
+  link = Link(Settings { ..boiler, bit_budget: 6, expected_loss: each(0.001, 0.01), batch_size: 1 })
+  (by_row, by_column, by_both) = each_way(link, [81.3])
+  expect ends_of(by_row) == "75.0000 to 112.5000"
+  expect ends_of(by_column) == "56.2500 to 93.7500"
+  expect ends_of(by_both) == "75.0000 to 93.7500"
+  expect link.band_width() == 2
+}
+
+test "with 8 bits and little loss expected, one packet alone is still useful" {
+  link = Link(Settings { ..boiler, bit_budget: 8, expected_loss: 0.001, batch_size: 1 })
+  (by_row, by_column, by_both) = each_way(link, [81.3])
+  expect ends_of(by_row) == "68.1818 to 103.6364"
+  expect ends_of(by_column) == "60.0000 to 84.5455"
+  expect ends_of(by_both) == "79.0909 to 81.8182"
+  expect link.band_width() == 5
+}
+
+test "with 10 bits and no loss expected, the band stops at the last width that keeps to a quarter" {
+  expect Link(Settings { ..boiler, bit_budget: 10, expected_loss: 0.0 }).band_width() == 12
+}
+
+test "a link that always kept to a quarter has the width and the bytes that it had" {
+  for (bit_budget, expected_loss, width) in [(8, 0.01, 3), (16, 0.000001, 37), (20, 0.0, 255)] {
+    expect Link(Settings { ..boiler, bit_budget, expected_loss }).band_width() == width
+  }
+
+  row = Link(Settings { ..boiler, batch_size: 3 }).encode(0, [81.3, 81.9, 82.4]).row
+  expect codec.hex(row) == "0100000000004a367458000000000000000067cb672b898a8aa29aaa35"
+}
+
+test "a packet from an older sender whose band is too wide is refused" {
+  bytes =
+    codec.from_hex("010000000000801a1cd70000000000000000200b6f7699717f310d") else panic("it's hex")
+  var receiver = Receiver(Link(Settings { ..boiler, expected_loss: 0.0, batch_size: 1 }))
+  expect receiver.receive(bytes) fails :other_settings
+  expect receiver.readings(0) == [:missing]
+}
+
+// This is an exception that README.md lists.
 test "when cells are smaller than the gaps between floats, a second packet may sharpen nothing" {
   link = Link(Settings { ..boiler, low: 1e15, high: 1e15 + 1.0, batch_size: 1 })
   (by_row, _, by_both) = each_way(link, [1e15 + 0.5])
