@@ -376,6 +376,25 @@ test "whatever settings are accepted, each packet narrows a reading" (
   expect rough_sizes.any(size => size > 1.5 * size_of(by_both[0]))
 }
 
+type Halvings = Int where 0 <= it <= 40
+
+test "however little loss is expected, one packet leaves at most a quarter of the range" (
+  bit_budget: Budget,
+  halvings: Halvings,
+  loss: Percent,
+) {
+  expected_loss = F64(loss) / 100.0 * 0.5.powi(halvings)
+  values = List.filled_by(601, i => F64(i) / 4.0)
+  link = Link(Settings { ..boiler, bit_budget, expected_loss, batch_size: values.size })
+  (by_row, by_column, _) = each_way(link, values)
+  for i, value in values {
+    for rough in [by_row[i], by_column[i]] {
+      // The allowance is for the rounding of a cell's edges, and is far less than any cell.
+      expect size_of(rough) <= 37.5 + 1e-13 and interval_of(rough).has(value)
+    }
+  }
+}
+
 test "at every budget, an expected loss of 1% or more gives a narrow band" {
   bit_budget = each(6..=64)
   for percent in 1..=100 {

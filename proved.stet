@@ -140,8 +140,9 @@ pub proof fn values_are_reported(link: Link, number: u64, values: [F64], events:
   either_reports_value(link.coder, values[i], :column)
 }
 
-// On every link that can be made, either packet alone rules out some cells, and the two together
-// leave fewer than either did. At each end of the range, one of them may already leave just one.
+// On every link that can be made, either packet alone leaves at most a quarter of the cells, and
+// the two together leave fewer than either did. At each end of the range, one of them may already
+// leave just one.
 pub proof fn each_packet_narrows(link: Link, value: F64) {
   require link.coder.scale.low <= value <= link.coder.scale.high
 
@@ -150,7 +151,7 @@ pub proof fn each_packet_narrows(link: Link, value: F64) {
   spec in_row = band.span(:row, link.coder.encode(value).row).size()
   spec in_column = band.span(:column, link.coder.encode(value).column).size()
 
-  claim in_row < band.cells and in_column < band.cells
+  claim 4 * in_row <= band.cells and 4 * in_column <= band.cells
   claim in_row > 1 or in_column > 1
   claim if 0 < cell < band.cells - 1 { in_row > 1 and in_column > 1 }
 }
