@@ -1,17 +1,17 @@
 # Notes
 
 ## Open questions
-SPEC.md is silent on this, so it has an answer that the owner may want to change.
-
-- **How rough may a rough value be, and still be "useful alone"?** It only has to rule out some of
-  the range. With an expected loss of 0 and 16 bits, it can cover 99.6% of it, and with one in a
-  million, 8%. The alternative is to limit the band's width so that it covers at most half, say.
-  That would blunt those links' fine values, and both their ends would have to upgrade together.
+- **Should a range still be refused if only a band that's too wide would make its cells too small?** A
+  range is refused if a cell would be under 2.2e-308. A link that's held to a quarter has fewer and
+  larger cells, so it accepts a few ranges, all under 1e-302 wide, that earlier versions refused. One
+  is 0 to 5e-304, with 16 bits and a loss of 0. The owner asked for the same settings to be accepted,
+  and all that were still are. To refuse these too, `Link` would have to search for a band that it
+  doesn't use.
 
 ## Rules that must always hold
 1. The interval that I'm given contains the value that was measured.
 2. Either packet alone gives me a rough value, and both give me a fine one. A fine interval is
-   narrower than a rough one, and a rough one than the range, except where README.md says.
+   narrower than a rough one, except where README.md says.
 3. Another packet never widens an interval.
 4. The order in which packets arrive, and any duplicates, make no difference.
 5. A reading is reported as missing exactly when neither of its descriptions arrived.
@@ -21,6 +21,9 @@ SPEC.md is silent on this, so it has an answer that the owner may want to change
 8. A packet that my sender made is accepted, unless I've forgotten its batch or reused its number.
 9. An estimate lies in its reading's interval.
 10. Keeping more batches doesn't stall my receiver, and forgetting one frees it.
+11. One packet alone always narrows a value in range to a quarter of the range or less, counted in
+    cells, whatever loss I expected.
+12. A link that already kept to the quarter works with the version before that rule at its other end.
 
 ## Other rules
 - The range includes both its ends, and so does every interval.
@@ -36,8 +39,8 @@ SPEC.md is silent on this, so it has an answer that the owner may want to change
   share one. With 16 bits, a loss of 0.01 and the same stream and batch size, a receiver for 71 to
   5000 accepts packets for -1000 to 0, and reports -500 as 2535.5 to 2540.4.
 - "Table lookup" means a table with one entry for each diagonal, and arithmetic for the rest.
-- The band's width is chosen for the least mean squared error of the readings that arrive, if values
-  are spread evenly over the range and packets are lost independently.
+- Of the widths that keep to a quarter, the band has the one with the least mean squared error of the
+  readings that arrive, if values are spread evenly over the range and packets are lost independently.
 - The band is at least 2 cells wide, so that the second packet sharpens a reading. That holds even
   where so much loss is expected that sending one index twice would give a smaller average error.
 - The band is at most 255 cells wide, since a wider one only pays if less than about one packet in

@@ -1,8 +1,9 @@
 # oneway
 Sends measurements over a link where nothing can be requested again. Each value is rounded to a
 cell in a banded table, and the cell's row and column travel in different packets. Either packet
-gives a rough value, and both give a fine one. Each comes as an interval that contains the true value.
-A few extreme settings blunt that, as "Where it isn't sharper" says.
+gives a rough value, which covers at most a quarter of the range, and both give a fine one. Each comes
+as an interval that contains the true value. A few extreme cases blunt that, as "Where it isn't
+sharper" says.
 
 Add it with `stet add PATH/TO/THIS/FOLDER plant/oneway`.
 
@@ -63,6 +64,7 @@ of framing. With 16 bits and a range of 0 to 150:
 
 | Expected loss | Band's width | Fine interval | Rough interval, at most |
 |-|-|-|-|
+| 0 | 101 | 0.007 | 37.32 |
 | 0.01% | 11 | 0.05 | 3.35 |
 | 0.1% | 7 | 0.09 | 2.14 |
 | 1% | 4 | 0.15 | 1.05 |
@@ -70,21 +72,39 @@ of framing. With 16 bits and a range of 0 to 150:
 
 Sending an 8-bit value twice would give 0.59, whether one copy arrived or both.
 
+The expected loss is only a guess. However low it is, the band is kept narrow enough that a rough
+interval has at most a quarter of the range's cells.
+
 On one core of a Xeon server, bench/main.stet encodes a reading in about 12 ns, takes it in from a
 packet in 2 ns, and decodes it in 4 ns.
 
-## Where it isn't sharper
-A fine interval is narrower than either rough one, and a rough one is narrower than the range. These
-are the exceptions, and the settings to avoid. The intervals still contain their values.
+## Links whose ends must upgrade together
+The previous version let a rough interval cover more than a quarter of the range. These links have a
+narrower band now, and blunter fine intervals. Until both ends have upgraded, their packets are
+refused as `:other_settings`. The losses are rounded, so if yours is close to one, go by the width.
 
-- **An expected loss of 0,** or very near it, gives a band so wide that one packet can say almost
-  nothing. With 16 bits and a range of 0 to 150, the column alone gives 0 to 129.93 for 81.3, and
-  the row alone gives an interval that's 149.41 wide for 100.
+| `bit_budget` | `expected_loss` is below | That is, the earlier `band_width()` was over |
+|-|-|-|
+| 6 or 7 | 0.063492 | 2 |
+| 8 or 9 | 0.0011341 | 5 |
+| 10 or 11 | 7.1426e-5 | 12 |
+| 12 or 13 | 4.6565e-6 | 24 |
+| 14 or 15 | 2.3695e-7 | 50 |
+| 16 or 17 | 1.3428e-8 | 101 |
+| 18 or 19 | 8.6764e-10 | 204 |
+
+Every other link, which includes all those of 20 bits or more, keeps its width, bytes and intervals.
+
+## Where it isn't sharper
+A fine interval is narrower than either rough one, and a rough one is at most a quarter of the range.
+These are the exceptions, and the settings to avoid. The intervals still contain their values.
+
 - **The range's first or last cell** may be alone in its row or its column. That packet's rough
   interval is then already as narrow as the fine one.
 - **Cells near the size of the gaps between floats** have edges that round together, so a rough
-  interval may equal the fine one, as on a range of 1e15 to 1e15 + 1. Keep a cell at least 1e-14
-  times the size of the range's larger end.
+  interval may equal the fine one, as on a range of 1e15 to 1e15 + 1. The quarter is counted in
+  cells, so this rounding can also take an interval past it. Keep a cell at least 1e-14 times the
+  size of the range's larger end.
 
 ## What's proved
 These hold for every setting and every float, with rounding taken into account. They're about calls
@@ -128,20 +148,23 @@ short or lengthened, and one with a single byte changed.
 **Sizes:**
 - Each packet has exactly `packet_size()` bytes, and a reading's two indexes fit in the budget.
 - A fine interval is one cell, and a rough one is at most (width² + 1) / 2 cells.
-- A rough interval has fewer cells than the range. It has more than one, except perhaps for a value
-  in the first or last cell. Even there, one of the two has more.
+- A rough interval has at most a quarter of the range's cells, on every link and from either packet.
+- A rough interval has more than one cell, except perhaps for a value in the first or last cell. Even
+  there, one of the two has more.
 - A rough or fine reading has an estimate, which is never below its interval.
 
 ## What's only tested
 - That an estimate is its interval's middle, and is never above it. The tests include ends that are
   adjacent floats, and ends near the largest float.
-- That cells are of equal size, so that fewer cells make a narrower interval.
+- That cells are of equal size, so that fewer cells make a narrower interval, and a quarter of the
+  cells make a quarter of the range.
 - That the width is a good one. On small tables, its mean squared error is within 2% of that of the
-  best width from 2 up.
+  best width from 2 up that keeps to a quarter. No width that keeps to a quarter is ruled out.
 - That damage to more than one byte is refused, that different settings have different checksums,
   and that two batches with one number do. The checksums have 32 bits, so about one random case in
   four billion would get through. NOTES.md has two ranges that do.
 - That no call on a receiver slows down much as it keeps more batches, up to a million.
 - That the bands, bytes and intervals don't change from one version of this package to the next, for
-  a sample of settings with an expected loss of up to 0.4. The proofs are about a single version.
+  a sample of settings with an expected loss of up to 0.4. The links under "Links whose ends must
+  upgrade together" are only held to this version. The proofs are about a single version.
 - Which `Refusal` is given, and that ranges beyond the limits under "Settings" are accepted.

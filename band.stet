@@ -108,14 +108,21 @@ pub fn Band.cell_at(self, row: u32, column: u32) -> Cell? {
   if 0 <= cell < @cells { cell } else { none }
 }
 
+// How far a whole row's last cell is from its first. A column's is never further.
+fn Band.row_spread(self) -> Int { Int(@offsets[@width - 1]) }
+
+// Whether each row and each column spans at most a quarter of the cells.
+pub fn Band.keeps_to_quarter(self) -> Bool { 4 * (@row_spread() + 1) <= @cells }
+
 // Returns a span that has every cell in one row, or in one column.
 pub fn Band.span(self, side: Side, index: u32) -> Span {
   require index < @index_count(side)
 
   claim result.first <= result.last < @cells
   claim 2 * (result.last - result.first) < @width * @width
+  claim if @keeps_to_quarter() { 4 * result.size() <= @cells }
 
-  row_spread = Int(@offsets[@width - 1])
+  row_spread = @row_spread()
   (first, last) = match side {
     :row => {
       start = @width * (Int(index) - @main_diagonal())

@@ -76,6 +76,33 @@ test "near the corners, a span has less than half a band's width of cells to spa
   }
 }
 
+fn Band.widest_span(self) -> Int {
+  var widest = 0
+  for side in Side.all {
+    for index in 0..u32(@index_count(side)) {
+      span = @span(side, index)
+      widest = max(widest, span.last - span.first + 1)
+    }
+  }
+
+  widest
+}
+
+// Turning down a band that does keep to it would change a link that's in use.
+test "a band keeps to a quarter exactly when its widest span does" {
+  size = each(5, 13, 29, 61, 125, 253, 509, 1021)
+  for width in 2..=min(size, max_width) {
+    band = Band.new(size, width)
+    expect band.keeps_to_quarter() == (4 * band.widest_span() <= band.cells)
+  }
+}
+
+test "with 29 rows, a width of 12 keeps to a quarter and 13 doesn't" {
+  (narrower, wider) = (Band.new(29, 12), Band.new(29, 13))
+  expect (narrower.widest_span(), narrower.cells) == (67, 276) and narrower.keeps_to_quarter()
+  expect (wider.widest_span(), wider.cells) == (85, 299) and not wider.keeps_to_quarter()
+}
+
 test "the ends of the largest table" {
   band = Band.new(max_size, max_width)
   for cell in [0, 1, band.cells - 2, band.cells - 1] {

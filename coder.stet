@@ -21,10 +21,11 @@ pub fn table_size(bits: IndexBits) -> TableSize { (1 << bits) - mark_count }
 
 pub type Coder { pub readonly bits: IndexBits, pub readonly band: Band, pub readonly scale: Scale }
   claim @band.size == table_size(@bits), @scale.cells == @band.cells
+  claim @band.keeps_to_quarter()
 
 // Returns none if the range can't be divided into the band's cells.
 pub fn Coder.of(low: F64, high: F64, bits: IndexBits, take band: Band) -> Coder? {
-  require band.size == table_size(bits)
+  require band.size == table_size(bits), band.keeps_to_quarter()
 
   scale = try Scale.of(low, high, band.cells)
   Coder { bits, band, scale }

@@ -8,13 +8,17 @@ const max_samples = 32
 // The chance that a packet is lost.
 pub type Loss = F64 where 0.0 <= it <= 1.0
 
-// Returns the band whose expected error is least.
+// Returns the band whose expected error is least, of those that keep a rough value to a quarter of
+// the range. The loss is only a guess, so a rough value has to be useful even if none is expected.
 pub fn best_band(size: TableSize, loss: Loss) -> Band {
-  claim result.size == size
+  require size >= 5  // No band in a smaller table keeps to a quarter.
+
+  claim result.size == size, result.keeps_to_quarter()
 
   var best = Band.new(size, min_width), least = expected_error(best, loss)
   for width in min_width + 1..=min(size, max_width) {
     band = Band.new(size, width)
+    if not band.keeps_to_quarter() { continue }
     error = expected_error(band, loss)
     if error < least { (best, least) = (band, error) }
 

@@ -25,15 +25,15 @@ const original: List<Pin> = [
   (64, 0.0, 0.4, 0x6f22_6328_48e5_ddc0),
 ]
 
-// On these links, a rough interval can cover more than a quarter of the range.
-const too_wide: List<Pin> = [
-  (6, 0.0, 0.0634, 0x54b0_40ca_de1d_aa45),
-  (8, 0.0, 0.00113, 0xcb66_a4f2_7ffa_e733),
-  (10, 0.0, 7.14e-5, 0x9123_21f8_c471_652a),
-  (12, 0.0, 4.65e-6, 0x23ba_b1ad_281e_1e1d),
-  (14, 0.0, 2.36e-7, 0x5e12_86d9_c988_2948),
-  (16, 0.0, 1.34e-8, 0x54c7_1b3f_da97_3864),
-  (18, 0.0, 8.67e-10, 0xe36b_ff68_15d9_c4f0),
+// On these links, it's the limit of a quarter that holds the band's width down.
+const limited: List<Pin> = [
+  (6, 0.0, 0.0634, 0x0206_c330_91b1_64df),
+  (8, 0.0, 0.00113, 0x8d76_7344_82dc_4f45),
+  (10, 0.0, 7.14e-5, 0xcfac_38df_6867_6ad7),
+  (12, 0.0, 4.65e-6, 0x8194_abd4_c8f5_fa0b),
+  (14, 0.0, 2.36e-7, 0xfa43_8937_2909_6163),
+  (16, 0.0, 1.34e-8, 0x16ad_7440_18e0_859b),
+  (18, 0.0, 8.67e-10, 0x289c_4c97_457c_16d8),
 ]
 
 const low = -40.1
@@ -61,7 +61,7 @@ fn fingerprint(bit_budget: Int, expected_loss: F64, earlier: u64) -> u64 {
 
 fn main() -> u8 {
   var code = u8(0)
-  for (bit_budget, least_loss, most_loss, expected) in original + too_wide {
+  for (bit_budget, least_loss, most_loss, expected) in original + limited {
     var found = fingerprint(bit_budget, least_loss, 0), loss = 0.4
     while loss > 1e-10 {
       if least_loss < loss <= most_loss { found = fingerprint(bit_budget, loss, found) }
