@@ -1,12 +1,7 @@
 # Notes
 
 ## Open questions
-- **Should a range still be refused if only a band that's too wide would make its cells too small?** A
-  range is refused if a cell would be under 2.2e-308. A link that's held to a quarter has fewer and
-  larger cells, so it accepts a few ranges, all under 1e-302 wide, that earlier versions refused. One
-  is 0 to 5e-304, with 16 bits and a loss of 0. The owner asked for the same settings to be accepted,
-  and all that were still are. To refuse these too, `Link` would have to search for a band that it
-  doesn't use.
+None.
 
 ## Rules that must always hold
 1. The interval that I'm given contains the value that was measured.
@@ -24,6 +19,11 @@
 11. One packet alone always narrows a value in range to a quarter of the range or less, counted in
     cells, whatever loss I expected.
 12. A link that already kept to the quarter works with the version before that rule at its other end.
+13. A reading is never reported under another channel's name, or as part of another scan, as far as
+    the checksums can tell.
+14. No packet of a scan is larger than my limit, and losing one affects only the channels in it.
+15. Every rule that holds for a single sensor's readings holds for each channel's, with a scan in
+    place of a batch.
 
 ## Other rules
 - The range includes both its ends, and so does every interval.
@@ -35,6 +35,9 @@
 - If a batch number is reused, a receiver keeps the batch that it saw first, and refuses the other as
   a conflict. So a sender that restarts its count at 0 isn't heard until it passes its old numbers.
 - A range is accepted even if its cells are as small as the gaps between floats.
+- A range is refused if a cell of the band that's chosen would be under 2.2e-308. So a few ranges
+  under 1e-302 wide are accepted only because their band is held to a quarter, such as 0 to 5e-304
+  with 16 bits and a loss of 0.
 - A 32-bit checksum tells two ends' settings apart, and README.md has to give that limit. A few pairs
   share one. With 16 bits, a loss of 0.01 and the same stream and batch size, a receiver for 71 to
   5000 accepts packets for -1000 to 0, and reports -500 as 2535.5 to 2540.4.
@@ -50,3 +53,14 @@
   table. Otherwise the packets are refused.
 - Near the ends of the range, a rough interval can be wider than its row or column, by up to half
   as many cells as the band is wide.
+
+### Scans
+- If several settings are wrong, the refusal names the first of these: the number of channels, the
+  packet limit, the expected loss, and then each channel's name, budget and range in turn.
+- Of two channels with one name, the later is at fault.
+- An unknown name fails as unknown, even if its scan has been forgotten too.
+- A single sensor's receiver refuses a scan's packet as `:unknown_version(2)`, as versions from before
+  scans do. A scan's receiver refuses a single sensor's packet as `:other_settings`, or as
+  `:other_stream` if that differs too.
+- Both kinds of receiver fail with the same `Refusal` and `Forgotten`, whose messages are worded for
+  a single sensor. They call a scan a batch, and name only version 1 of the format.
