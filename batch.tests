@@ -1,4 +1,5 @@
 import ./band { Band }
+import ./coder { Coder }
 import ./scale { Interval }
 
 // It has 13 rows and 44 cells, each of size 1.

@@ -50,12 +50,6 @@ pub fn Coder.encode(self, value: F64) -> Place {
   Place { row: u32(@band.size + mark), column: u32(@band.size + mark) }
 }
 
-// Whether the indexes are these values' rows, or their columns.
-pub spec fn Coder.gives(self, indexes: [u32], side: Side, values: [F64]) -> Bool {
-  indexes.size == values.size
-    and every i in 0..values.size { indexes[i] == @encode(values[i]).index(side) }
-}
-
 fn Coder.is_mark(self, index: u32) -> Bool { @band.size <= index < @band.size + mark_count }
 
 // Whether an index can be decoded alone.
@@ -101,6 +95,28 @@ fn Coder.decode_mark(self, index: u32) -> Reading {
     coder.above_mark => :above(@scale.high)
     else => :not_a_number
   }
+}
+
+// Says which coder each of a packet's readings has.
+internal trait Coders {
+  // How many readings it has coders for.
+  spec capacity(self) -> Int
+
+  at(self, i: Int) -> read Coder uses nothing
+    proved require 0 <= i < @capacity()
+}
+
+// A single sensor's readings all have the same one.
+pub Coder is Coders {
+  spec fn capacity(self) -> Int { Int.max_value() }
+
+  fn at(self, _i: Int) -> read Coder { self }
+}
+
+// Whether the indexes are these values' rows, or their columns.
+pub spec fn Coders.gives(self, indexes: [u32], side: Side, values: [F64]) -> Bool {
+  indexes.size == values.size <= @capacity()
+    and every i in 0..values.size { indexes[i] == @at(i).encode(values[i]).index(side) }
 }
 
 // A second description never widens an interval, even if no sender made that pair.

@@ -9,6 +9,7 @@ import ./link { Link }
 import ./packet { Refusal, header_of, payload_of }
 import ./packing { index_at, packed_size, unpack }
 import ./reading { Reading }
+import ./coder { Coders }
 
 // A batch was asked for after the receiver had been told to forget it.
 pub data Forgotten { batch: u64 }
