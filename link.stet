@@ -112,6 +112,7 @@ pub fn Link.packet_size(self) -> Size { packet.overhead + packed_size(@batch_siz
 // Whether the bytes are an undamaged packet that has this link's stream, settings and size.
 internal spec fn Link.owns(self, bytes: [u8]) -> Bool {
   is_well_formed(bytes)
+    and header_of(bytes).part is none
     and header_of(bytes).stream == @stream
     and header_of(bytes).settings_checksum == @settings_checksum
     and bytes.size == 26 + (@batch_size * @coder.bits + 7) / 8

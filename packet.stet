@@ -1,26 +1,34 @@
-// The frame around one description of a batch. Numbers are little-endian.
+// The frame around one description of a batch, or of one part of a scan. Numbers are little-endian.
 //
-//   1 byte    the format's version, which is 1
+//   1 byte    the format's version, which is 1 for a single sensor and 2 for a scan
 //   1 byte    0 if the packet has the batch's rows, or 1 if it has its columns
 //   4 bytes   the stream
 //   4 bytes   a checksum of the settings that give the indexes their meaning
 //   8 bytes   the batch's number
 //   4 bytes   a checksum of the batch's packed rows and then its packed columns
+//   2 bytes   in version 2 only, the part's number, from 0
 //   the rest  the packed indexes
 //   4 bytes   a checksum of all the bytes before it
 //
-// Each checksum is a CRC-32C.
+// In version 2, the batch is the whole scan, so its checksum covers every part's rows and then
+// every part's columns. Each checksum is a CRC-32C.
 
 must not panic
 
 import crc
 import ./band { Side }
 
-const version = 1
+pub const batch_version = 1
+pub const scan_version = 2
+
+pub type Version = u8 where batch_version <= it <= scan_version
+
 const header_size = 22
+const part_number_size = 2
 const trailer_size = 4
 
 pub const overhead = header_size + trailer_size
+pub const scan_overhead = overhead + part_number_size
 
 // Why a packet was refused.
 pub type Refusal =
@@ -35,7 +43,8 @@ pub Refusal is Shown {
   fn text(self) -> Text {
     match self {
       :damaged => "the packet is damaged"
-      :unknown_version(found) => "the packet has version {found} of the format, and not {version}"
+      :unknown_version(found) =>
+        "the packet has version {found} of the format, and not {batch_version}"
       :other_stream(stream) => "the packet belongs to stream {stream}"
       :other_settings => "the packet's sender has different settings"
       :conflict => "the packet disagrees with an earlier one that had the same batch number"
@@ -51,6 +60,8 @@ pub data Header {
   batch: u64,
   // Both packets of a batch have this, so halves of different batches aren't taken for a pair.
   batch_checksum: u32,
+  // Only a scan's packets have one.
+  part: u16? = none,
 }
 
 // Whether a packet ends with the checksum of every byte before it.
@@ -60,8 +71,10 @@ pub spec fn is_intact(packet: [u8]) -> Bool {
 }
 
 pub spec fn is_well_formed(packet: [u8]) -> Bool {
-  is_intact(packet) and packet[0] == 1 and packet[1] <= 1
+  is_intact(packet) and (packet[0] == 1 or has_part(packet)) and packet[1] <= 1
 }
+
+spec fn has_part(packet: [u8]) -> Bool { packet.size >= 28 and packet[0] == 2 }
 
 // These two follow the format at the top of this file, and share nothing with `read` or `write`.
 pub spec fn header_of(packet: [u8]) -> Header {
@@ -73,36 +86,40 @@ pub spec fn header_of(packet: [u8]) -> Header {
     settings_checksum: packet.load_le32(6),
     batch: packet.load_le64(10),
     batch_checksum: packet.load_le32(18),
+    part: if has_part(packet) { packet.load_le16(22) } else { none },
   }
 }
 
 pub spec fn payload_of(packet: [u8]) -> [u8] {
   require packet.size >= 26
 
-  packet[22..packet.size - 4]
+  start = if has_part(packet) { 24 } else { 22 }
+  packet[start..packet.size - 4]
 }
 
 pub fn write(header: Header, payload: [u8]) -> List<u8> {
   require payload.size <= 4 << 32
 
-  claim result.size == payload.size + overhead
+  claim result.size == payload.size + if header.part is none { overhead } else { scan_overhead }
   claim is_well_formed(result), header_of(result) == header, payload_of(result) == payload
 
+  version: Version = if header.part is none { batch_version } else { scan_version }
   var packet = List<u8>()
-  packet.reserve(payload.size + overhead)
+  packet.reserve(payload.size + scan_overhead)
   packet.extend([version, u8(Int(header.side))])
   packet.put_le32(header.stream)
   packet.put_le32(header.settings_checksum)
   packet.put_le64(header.batch)
   packet.put_le32(header.batch_checksum)
+  if header.part is some(number) { packet.put_le16(number) }
   packet.extend(payload)
   packet.put_le32(crc.crc32c(0, packet))
   packet
 }
 
-// Returns a packet's header and its payload.
-pub fn read(packet: [u8]) -> (Header, [u8]) fails Refusal {
-  claim succeeds == is_well_formed(packet)
+// Returns a packet's header and its payload. A caller that can use a scan's packets has to say so.
+pub fn read(packet: [u8], newest: Version = batch_version) -> (Header, [u8]) fails Refusal {
+  claim succeeds == (is_well_formed(packet) and packet[0] <= newest)
   claim if not is_intact(packet) { fails :damaged }
   claim if succeeds {
     result.0 == header_of(packet) and result.1 == payload_of(packet)
@@ -111,7 +128,7 @@ pub fn read(packet: [u8]) -> (Header, [u8]) fails Refusal {
   if packet.size < overhead { fail :damaged }
   end = packet.size - trailer_size
   if packet.load_le32(end) != crc.crc32c(0, packet[..end]) { fail :damaged }
-  if packet[0] != version { fail :unknown_version(packet[0]) }
+  if not (batch_version <= packet[0] <= newest) { fail :unknown_version(packet[0]) }
   header = Header {
     side: Side.all.get(packet[1]) else fail :damaged,
     stream: packet.load_le32(2),
@@ -120,7 +137,10 @@ pub fn read(packet: [u8]) -> (Header, [u8]) fails Refusal {
     batch_checksum: packet.load_le32(18),
   }
 
-  (header, packet[header_size..end])
+  if packet[0] == batch_version { return (header, packet[header_size..end]) }
+  if packet.size < scan_overhead { fail :damaged }
+  payload = packet[header_size + part_number_size..end]
+  (Header { ..header, part: packet.load_le16(header_size) }, payload)
 }
 
 // Damage to any one byte is always noticed, however long the packet is.

@@ -32,7 +32,7 @@ test "the format, worked by hand" {
 
 test "reading undoes writing" (header: Header, payload: List<u8>) {
   packet = write(header, payload)
-  (found_header, found_payload) = read(packet)
+  (found_header, found_payload) = read(packet, scan_version)
   expect found_header == header and found_payload == payload
 }
 
@@ -72,4 +72,17 @@ test "damage to any four bytes in a row is noticed" (burst: u32, place: u16) {
   at = Int(place) % (packet.size - 3)
   packet.store_le32(at, packet.load_le32(at) ^ max(burst, 1))
   expect read(packet) fails :damaged
+}
+
+test "a scan's packet has its own version, and its part's number before its payload" {
+  packet = write(Header { ..read(sample()).0, part: 0x0304 }, [0x5a])
+  expect packet.size == 29 and packet[0] == 2 and packet[1..22] == sample()[1..22]
+  expect packet[22..25] == [4, 3, 0x5a]
+  expect read(packet) fails :unknown_version(2)
+}
+
+test "a reader of scans refuses other versions, and a packet with no room for a part's number" {
+  expect read(resealed(0, 0), scan_version) fails :unknown_version(0)
+  expect read(resealed(0, 3), scan_version) fails :unknown_version(3)
+  expect read(resealed(0, 2), scan_version) fails :damaged
 }
