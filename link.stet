@@ -77,10 +77,9 @@ pub fn Link.new(settings: Settings) -> Link fails BadSetting {
     result.coder.scale.low == settings.low and result.coder.scale.high == settings.high
   }
 
-  if not (6 <= settings.bit_budget <= 64) { fail :bit_budget }
+  bits = index_bits(settings.bit_budget) else fail :bit_budget
   if not (1 <= settings.batch_size <= u32.max_value()) { fail :batch_size }
   loss = Loss.of(settings.expected_loss) else fail :expected_loss
-  bits: IndexBits = settings.bit_budget / 2
   coder =
     Coder.of(settings.low, settings.high, bits, best_band(table_size(bits), loss)) else fail :range
   batch_size = u32(settings.batch_size)
@@ -90,6 +89,11 @@ pub fn Link.new(settings: Settings) -> Link fails BadSetting {
     stream: settings.stream,
     settings_checksum: checksum_settings(coder, batch_size),
   }
+}
+
+// Returns each description's half of a budget, or none if that budget isn't allowed.
+internal fn index_bits(bit_budget: Int) -> IndexBits? {
+  if 6 <= bit_budget <= 64 { bit_budget / 2 } else { none }
 }
 
 fn checksum_settings(coder: Coder, batch_size: u32) -> u32 {

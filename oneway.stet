@@ -14,6 +14,7 @@ import ./packet { header_of, is_well_formed }
 import ./reading
 import ./receiver
 import ./scale
+import ./scan_link
 
 pub type Settings = link.Settings
 pub type BadSetting = link.BadSetting
@@ -26,6 +27,12 @@ pub type Refusal = packet.Refusal
 pub type Forgotten = receiver.Forgotten
 pub type Reading = reading.Reading
 pub type Interval = scale.Interval
+
+pub type Channel = scan_link.Channel
+pub type ScanSettings = scan_link.ScanSettings
+pub type BadScanSetting = scan_link.BadScanSetting
+pub type ScanLink = scan_link.ScanLink
+pub type ScanPart = scan_link.ScanPart
 
 // Returns the stream that a packet belongs to, so that it can be given to that stream's receiver.
 pub fn stream_of(bytes: [u8]) -> u32 fails Refusal {
