@@ -119,6 +119,22 @@ pub spec fn Coders.gives(self, indexes: [u32], side: Side, values: [F64]) -> Boo
     and every i in 0..values.size { indexes[i] == @at(i).encode(values[i]).index(side) }
 }
 
+// Returns the values' rows, and their columns.
+internal fn Coders.encode_all(self, values: [F64]) -> (List<u32>, List<u32>) {
+  proved require values.size <= @capacity()
+
+  claim @gives(result.0, :row, values), @gives(result.1, :column, values)
+
+  var rows = List.filled(values.size, u32(0)), columns = List.filled(values.size, u32(0))
+  for i, value in values {
+    place = @at(i).encode(value)
+    rows[i] = place.row
+    columns[i] = place.column
+  }
+
+  (rows, columns)
+}
+
 // A second description never widens an interval, even if no sender made that pair.
 pub proof fn pair_refines_either(coder: Coder, place: Place, side: Side) {
   require coder.is_pair(place.row, place.column)

@@ -4,7 +4,7 @@ must only panic explicitly
 
 import crc
 import ./band { Side }
-import ./coder { Coder, IndexBits, table_size }
+import ./coder { Coder, Coders, IndexBits, table_size }
 import ./packet { Header, header_of, is_well_formed, payload_of }
 import ./packing { index_at, pack, packed_size }
 import ./tuning { Loss, best_band }
@@ -157,13 +157,7 @@ pub fn Link.encode(self, batch: u64, values: [F64]) -> Packets fails WrongBatchS
     fail WrongBatchSize { expected: @batch_size, found: values.size }
   }
 
-  var rows = List.filled(values.size, u32(0)), columns = List.filled(values.size, u32(0))
-  for i, value in values {
-    place = @coder.encode(value)
-    rows[i] = place.row
-    columns[i] = place.column
-  }
-
+  (rows, columns) = @coder.encode_all(values)
   packed_rows = pack(rows, @coder.bits)
   packed_columns = pack(columns, @coder.bits)
   header = Header {

@@ -33,6 +33,7 @@ pub type ScanSettings = scan_link.ScanSettings
 pub type BadScanSetting = scan_link.BadScanSetting
 pub type ScanLink = scan_link.ScanLink
 pub type ScanPart = scan_link.ScanPart
+pub type WrongScanSize = scan_link.WrongScanSize
 
 // Returns the stream that a packet belongs to, so that it can be given to that stream's receiver.
 pub fn stream_of(bytes: [u8]) -> u32 fails Refusal {

@@ -16,6 +16,8 @@ pub const plant = ScanSettings {
   packet_limit: 32,
 }
 
+pub const scan_7 = [81.3, 6.2, 50.02, 310.0]
+
 pub fn plant_with(position: Size, channel: Channel) -> ScanSettings {
   var changed = copy plant
   changed.channels[position] = channel

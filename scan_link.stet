@@ -4,8 +4,9 @@ must only panic explicitly
 
 import crc
 import ./band { Band }
-import ./coder { Coder, IndexBits, table_size }
+import ./coder { Coder, Coders, IndexBits, table_size }
 import ./link { BadSetting, index_bits }
+import ./packet { Header }
 import ./scan_part { PacketLimit, Part, divide, max_channels }
 import ./tuning { Loss, best_band }
 
@@ -43,6 +44,12 @@ pub BadScanSetting is Shown {
       :range(position) => "channel {position}: {BadSetting.range}"
     }
   }
+}
+
+pub data WrongScanSize { expected: Size, found: Size }
+
+pub WrongScanSize is Shown {
+  fn text(self) -> Text { "a scan has {@expected} values, but {@found} were given" }
 }
 
 // The channels that travel together, and the size in bytes of each of their two packets.
@@ -106,4 +113,41 @@ pub fn ScanLink.parts(self) -> List<ScanPart> {
     names: names[part.first..part.end()],
     packet_size: part.packet_size(),
   })
+}
+
+// Returns a scan's packets in the order to send them: every part's row, and then every part's
+// column. It takes a value for each channel, and each scan of a stream needs its own number.
+pub fn ScanLink.encode(self, scan: u64, values: [F64]) -> List<List<u8>> fails WrongScanSize {
+  if values.size != @positions.size {
+    fail WrongScanSize { expected: @positions.size, found: values.size }
+  }
+
+  var rows = List<List<u8>>(), columns = List<List<u8>>()
+  for part in @layout {
+    (row_indexes, column_indexes) = part.encode_all(values[part.first..part.end()])
+    rows.push(part.pack(row_indexes))
+    columns.push(part.pack(column_indexes))
+  }
+
+  header = Header {
+    side: :row,
+    stream: @stream,
+    settings_checksum: @settings_checksum,
+    batch: scan,
+    batch_checksum: checksum_all(checksum_all(0, rows), columns),
+  }
+
+  write_parts(header, rows) + write_parts(Header { ..header, side: :column }, columns)
+}
+
+fn checksum_all(earlier: u32, payloads: [List<u8>]) -> u32 {
+  var checksum = earlier
+  for payload in payloads { checksum = crc.crc32c(checksum, payload) }
+  checksum
+}
+
+fn write_parts(header: Header, payloads: [List<u8>]) -> List<List<u8>> {
+  require payloads.size <= max_channels
+
+  List.filled_by(payloads.size, i => packet.write(Header { ..header, part: u16(i) }, payloads[i]))
 }

@@ -1,5 +1,6 @@
+import codec
 import ./link { Link, Settings }
-import ./plants { boiler, boilers, plant, plant_with }
+import ./plants { boiler, boilers, plant, plant_with, scan_7 }
 
 test "the plant is one part if that fits, and otherwise two" {
   expect ScanLink(ScanSettings { ..plant, packet_limit: each(33, 1400, Int.max_value()) }).parts()
@@ -80,4 +81,33 @@ test "each bad setting says what's wrong" {
   expect "{BadScanSetting.name(4)}" == "channel 4: name mustn't be empty or repeated"
   expect "{BadScanSetting.bit_budget(1)}" == "channel 1: bit_budget must be from 6 to 64"
   expect "{BadScanSetting.range(0)}".starts_with("channel 0: low must be less than high")
+}
+
+// These bytes were worked out apart from this package. A receiver can't ask a sender to upgrade, so
+// they mustn't change.
+test "a scan is every part's row, and then every part's column" {
+  // The rows are 137, 36, 2127 and 646, and the columns are 136, 38, 2128 and 648.
+  packets = ScanLink(plant).encode(7, scan_7)
+  expect packets.map(bytes => bytes.size) == [32, 30, 32, 30]
+  expect packets.map(bytes => codec.hex(bytes)) == [
+    "020000000000e449dcec0700000000000000f81aa4e6000089e4130297e82254",
+    "020000000000e449dcec0700000000000000f81aa4e6010086024583250b",
+    "020100000000e449dcec0700000000000000f81aa4e60000882614025dbc19ae",
+    "020100000000e449dcec0700000000000000f81aa4e60100880252dacad1",
+  ]
+}
+
+test "a scan of 10,000 channels is 16 packets and 20,448 bytes" {
+  packets = ScanLink(boilers(10_000, 1400)).encode(0, List.filled(10_000, 81.3))
+  expect packets.size == 16 and packets.sum(bytes => bytes.size) == 20_448
+}
+
+test "a scan with the wrong number of values is refused" {
+  count = each(0, 3, 5)
+  expect ScanLink(plant).encode(8, List.filled(count, 1.0)) fails WrongScanSize {
+    expected: 4,
+    found,
+  } and found == count
+
+  expect "{WrongScanSize { expected: 4, found: 3 }}" == "a scan has 4 values, but 3 were given"
 }
