@@ -15,6 +15,7 @@ import ./reading
 import ./receiver
 import ./scale
 import ./scan_link
+import ./scan_receiver
 
 pub type Settings = link.Settings
 pub type BadSetting = link.BadSetting
@@ -34,6 +35,8 @@ pub type BadScanSetting = scan_link.BadScanSetting
 pub type ScanLink = scan_link.ScanLink
 pub type ScanPart = scan_link.ScanPart
 pub type WrongScanSize = scan_link.WrongScanSize
+
+pub type ScanReceiver = scan_receiver.ScanReceiver
 
 // Returns the stream that a packet belongs to, so that it can be given to that stream's receiver.
 pub fn stream_of(bytes: [u8]) -> u32 fails Refusal {

@@ -1,0 +1,198 @@
+import ./link { Link, Settings }
+import ./oneway { stream_of }
+import ./packet { Header }
+import ./plants { boiler, boilers, plant, plant_with, scan_7 }
+import ./receiver { Receiver }
+import ./scan_link { Channel, ScanSettings }
+
+const by_row: List<Text> = [
+  "81.2749 to 82.3207",
+  "5.9322 to 6.2288",
+  "50.01968 to 50.02011",
+  "309.1462 to 310.0393",
+]
+
+const by_column: List<Text> = [
+  "80.3785 to 81.4243",
+  "6.1864 to 6.4831",
+  "50.01980 to 50.02023",
+  "309.9117 to 310.8047",
+]
+
+const by_both: List<Text> = [
+  "81.2749 to 81.4243",
+  "6.1864 to 6.2288",
+  "50.01998 to 50.02004",
+  "309.9117 to 310.0393",
+]
+
+fn receiver_of(settings: ScanSettings, packets: [List<u8>]) -> ScanReceiver {
+  var listener = ScanReceiver(ScanLink(settings))
+  for bytes in packets { _ = listener.receive(bytes) }
+  listener
+}
+
+// The plant's readings of scan 7, with five decimals for the frequency and four for the others.
+fn shown(listener: ScanReceiver) -> List<Text> {
+  readings = listener.readings(7)
+  List.filled_by(readings.size, i => {
+    ends = readings[i].interval() else return "{readings[i]}"
+    decimals = if i == 2 { 5 } else { 4 }
+    "{ends.low.to_fixed(decimals)} to {ends.high.to_fixed(decimals)}"
+  })
+}
+
+test "either packet of a part gives rough readings, and both give fine ones" {
+  roomy = ScanSettings { ..plant, packet_limit: 1400 }
+  packets = ScanLink(roomy).encode(7, scan_7)
+  expect packets.map(bytes => bytes.size) == [33, 33]
+  expect shown(receiver_of(roomy, packets[..1])) == by_row
+  expect shown(receiver_of(roomy, packets[1..])) == by_column
+  expect shown(receiver_of(roomy, packets)) == by_both
+  expect receiver_of(roomy, packets).readings(8) == [:missing, :missing, :missing, :missing]
+}
+
+test "a packet affects only the channels of its own part" {
+  packets = ScanLink(plant).encode(7, scan_7)
+  var listener = receiver_of(plant, [packets[3]])
+  expect shown(listener) == ["missing", "missing", "missing", by_column[3]]
+  expect listener.receive(packets[0]) == 7
+  expect shown(listener) == by_row[..3] + by_column[3..]
+}
+
+test "all four packets make every reading fine, in any order and with duplicates" {
+  var left = ScanLink(plant).encode(7, scan_7), listener = receiver_of(plant, [])
+  while not left.is_empty() {
+    bytes = left.remove(each(0..left.size))
+    expect listener.receive(bytes) == 7 and listener.receive(bytes) == 7
+  }
+
+  expect shown(listener) == by_both and listener.readings(7).all(found => found is :fine(_))
+}
+
+test "one packet alone has its channels' marks" {
+  packets = ScanLink(plant).encode(8, [151.0, F64.nan(), 49.0, 500.0])
+  expect receiver_of(plant, packets[..1]).readings(8)
+    == [:above(150.0), :not_a_number, :below(49.5), :missing]
+}
+
+test "a burst leaves nothing missing unless it's longer than the number of parts" {
+  settings = boilers(10_000, 1400)
+  packets = ScanLink(settings).encode(0, List.filled_by(10_000, i => F64(i % 151)))
+  for start in 0..=8 {
+    survivors = packets[..start] + packets[start + 8..]
+    expect receiver_of(settings, survivors).readings(0).count(found => found is :rough(_)) == 10_000
+  }
+
+  readings = receiver_of(settings, packets[9..]).readings(0)
+  expect readings[..1372].all(found => found is :missing)
+  expect readings[1372..].all(found => found is :rough(_))
+}
+
+test "every packet of a second scan with one number is a conflict, even for a new part" {
+  packets = ScanLink(plant).encode(7, scan_7)
+  var listener = receiver_of(plant, packets[..1]), other = scan_7
+
+  // 81.15 differs only in its row, and 81.8 only in its column.
+  (position, value) = each((0, 20.0), (0, 81.15), (0, 81.8), (3, 310.1))
+  other[position] = value
+  for stray in ScanLink(plant).encode(7, other) { expect listener.receive(stray) fails :conflict }
+  expect shown(listener) == by_row[..3] + ["missing"]
+
+  for bytes in packets[1..] { expect listener.receive(bytes) == 7 }
+  expect shown(listener) == by_both
+}
+
+test "settings that come to the same tables and parts work together" {
+  packets = ScanLink(ScanSettings { ..plant, packet_limit: 1400 }).encode(7, scan_7)
+  similar = plant_with(0, Channel { ..boiler, low: -0.0, bit_budget: 17 })
+  for settings in [plant, ScanSettings { ..similar, expected_loss: 0.008 }] {
+    expect shown(receiver_of(ScanSettings { ..settings, packet_limit: 33 }, packets)) == by_both
+  }
+}
+
+fn named(names: [Str]) -> ScanSettings {
+  ScanSettings { ..plant, channels: names.map(name => Channel { ..boiler, name }) }
+}
+
+test "every packet is refused if its sender's list differs anywhere" {
+  (sender, ours) = each(
+    (ScanSettings { ..plant, packet_limit: 1400 }, plant),
+    (boilers(7, 33), boilers(7, 32)),
+    (boilers(4, 32), boilers(5, 32)),
+    (named(["boiler A", "boiler B"]), named(["boiler B", "boiler A"])),
+    (named(["ab", "c"]), named(["a", "bc"])),
+    (plant, plant_with(3, Channel { ..plant.channels[3], high: 600.0 })),
+    (plant, plant_with(3, Channel { ..plant.channels[3], low: 20.0 })),
+    (plant, plant_with(3, Channel { ..plant.channels[3], name: "Flow" })),
+    (plant, plant_with(3, Channel { ..plant.channels[3], bit_budget: 22 })),
+    (plant, ScanSettings { ..plant, expected_loss: 0.3 }),
+    // A single sensor's checksum can't tell these two ranges apart.
+    (
+      plant_with(0, Channel { ..boiler, low: -1000.0, high: 0.0 }),
+      plant_with(0, Channel { ..boiler, low: 71.0, high: 5000.0 }),
+    ),
+  )
+
+  var listener = receiver_of(ours, [])
+  for stray in ScanLink(sender).encode(7, sender.channels.map(channel => channel.low)) {
+    expect listener.receive(stray) fails :other_settings
+  }
+
+  expect listener.readings(7).all(found => found is :missing)
+}
+
+test "a packet that's damaged, or for another stream, is refused" {
+  var listener = receiver_of(plant, [])
+  stray = ScanLink(ScanSettings { ..plant, stream: 3 }).encode(7, scan_7)[0]
+  expect listener.receive(stray) fails :other_stream(3)
+
+  var bytes = copy ScanLink(plant).encode(7, scan_7)[0]
+  at = each(0..bytes.size)
+  expect listener.receive(bytes[..at]) fails :damaged
+  bytes[at] ^= 1
+  expect listener.receive(bytes) fails :damaged
+  expect stream_of(bytes) fails :damaged
+  expect listener.scans.is_empty()
+}
+
+test "a packet that no sender could make is refused, and doesn't take its scan's number" {
+  packets = ScanLink(plant).encode(7, scan_7)
+  header = Header { ..packet.read(packets[1], scan_version).0, batch_checksum: 1 }
+  forged = each(
+    packet.write(Header { ..header, part: 2 }, [0, 0]),
+    packet.write(header, [0]),
+    packet.write(header, [0, 0, 0]),
+    packet.write(header, u16(1020).le_bytes()),  // Flow's table has no cell in this row.
+  )
+
+  var listener = receiver_of(plant, [])
+  expect listener.receive(forged) fails :damaged
+  for bytes in packets { expect listener.receive(bytes) == 7 }
+}
+
+test "each kind of receiver refuses the other's packets, and both kinds have a stream" {
+  single = Link(Settings {
+    low: 0.0,
+    high: 150.0,
+    bit_budget: 16,
+    expected_loss: 0.01,
+    batch_size: 1,
+    stream: 5,
+  })
+
+  settings = ScanSettings { ..plant, channels: [boiler], stream: 5 }
+  var of_batches = Receiver(single), of_scans = receiver_of(settings, [])
+  for bytes in ScanLink(settings).encode(7, [81.3]) {
+    expect of_batches.receive(bytes) fails :unknown_version(2)
+    expect stream_of(bytes) == 5
+  }
+
+  sent = single.encode(7, [81.3])
+  for bytes in [sent.row, sent.column] {
+    expect of_scans.receive(bytes) fails :other_settings
+    expect stream_of(bytes) == 5
+  }
+
+  expect of_batches.readings(7) == [:missing] and of_scans.readings(7) == [:missing]
+}
