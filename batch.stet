@@ -149,12 +149,27 @@ internal fn Batch.readings(self, coders: any Coders, size: Size) -> List<Reading
   claim result.size == size
   claim every i in 0..size { identical(result[i], @reading(coders, size, i)) }
 
+  // Matching once is faster than calling `decode` for each reading.
   match (@rows, @columns) {
     (some(rows), some(columns)) =>
       List.filled_by(size, i => coders.at(i).decode_pair(rows[i], columns[i]))
     (some(rows), none) => List.filled_by(size, i => coders.at(i).decode_alone(:row, rows[i]))
     (none, some(columns)) =>
       List.filled_by(size, i => coders.at(i).decode_alone(:column, columns[i]))
+    (none, none) => never
+  }
+}
+
+// Returns one of its readings, without decoding the others.
+internal fn Batch.decode(self, coders: any Coders, size: Size, i: Size) -> Reading {
+  proved require @is_valid(coders, size), i < size
+
+  claim identical(result, @reading(coders, size, i))
+
+  match (@rows, @columns) {
+    (some(rows), some(columns)) => coders.at(i).decode_pair(rows[i], columns[i])
+    (some(rows), none) => coders.at(i).decode_alone(:row, rows[i])
+    (none, some(columns)) => coders.at(i).decode_alone(:column, columns[i])
     (none, none) => never
   }
 }

@@ -37,6 +37,7 @@ pub type ScanPart = scan_link.ScanPart
 pub type WrongScanSize = scan_link.WrongScanSize
 
 pub type ScanReceiver = scan_receiver.ScanReceiver
+pub type UnknownChannel = scan_receiver.UnknownChannel
 
 // Returns the stream that a packet belongs to, so that it can be given to that stream's receiver.
 pub fn stream_of(bytes: [u8]) -> u32 fails Refusal {

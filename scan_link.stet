@@ -115,6 +115,13 @@ pub fn ScanLink.parts(self) -> List<ScanPart> {
   })
 }
 
+// Returns the number of the part that has the channel at this position.
+internal fn ScanLink.part_of(self, position: Size) -> u16 {
+  require position < @positions.size
+
+  u16(@layout.partition_point(part => part.end() <= position))
+}
+
 // Returns a scan's packets in the order to send them: every part's row, and then every part's
 // column. It takes a value for each channel, and each scan of a stream needs its own number.
 pub fn ScanLink.encode(self, scan: u64, values: [F64]) -> List<List<u8>> fails WrongScanSize {

@@ -6,10 +6,22 @@ import sorted { SortedMap }
 import ./batch { Batch, Description }
 import ./packet { Refusal, scan_version }
 import ./reading { Reading }
+import ./receiver { Forgotten }
 import ./scan { Scan }
 import ./scan_link { ScanLink }
 
-pub type ScanReceiver { internal readonly link: ScanLink, scans: SortedMap<u64, Scan> }
+// A reading was asked for by a name that no channel has.
+pub data UnknownChannel { name: Text }
+
+pub UnknownChannel is Shown {
+  fn text(self) -> Text { "no channel is named \"{@name}\"" }
+}
+
+pub type ScanReceiver {
+  internal readonly link: ScanLink,
+  scans: SortedMap<u64, Scan>,
+  internal readonly first_kept: u64 = 0,
+}
 
 pub fn ScanReceiver.new(take link: ScanLink) -> ScanReceiver {
   ScanReceiver { link, scans: SortedMap.new() }
@@ -19,6 +31,7 @@ pub fn ScanReceiver.new(take link: ScanLink) -> ScanReceiver {
 // nothing.
 pub fn ScanReceiver.receive(edit self, bytes: [u8]) -> u64 fails Refusal {
   (number, part, description) = open_packet(@link, bytes)
+  if number < @first_kept { fail :too_late(number) }
   if edit @scans.get(number) is some(known) {
     known.add(@link.layout, part, description)
   } else {
@@ -47,7 +60,8 @@ fn ScanReceiver.arrived(self, number: u64, part: u16) -> read Batch? {
 }
 
 // Returns what's known so far of each channel in a scan, in the list's order.
-pub fn ScanReceiver.readings(self, number: u64) -> List<Reading> {
+pub fn ScanReceiver.readings(self, number: u64) -> List<Reading> fails Forgotten {
+  if number < @first_kept { fail Forgotten { batch: number } }
   var readings = List<Reading>()
   for i, part in @link.layout {
     if @arrived(number, u16(i)) is some(known) {
@@ -58,4 +72,27 @@ pub fn ScanReceiver.readings(self, number: u64) -> List<Reading> {
   }
 
   readings
+}
+
+// Returns what's known so far of one channel in a scan.
+pub fn ScanReceiver.reading(self, number: u64, name: Str) -> Reading
+    fails UnknownChannel | Forgotten {
+  position = @link.positions.get(name) else fail UnknownChannel { name }
+  if number < @first_kept { fail Forgotten { batch: number } }
+  part_number = @link.part_of(position)
+  known = @arrived(number, part_number) else return :missing
+  part = @link.layout[part_number]
+  known.decode(part, part.coders.size, position - part.first)
+}
+
+// Frees the scans whose numbers are less than this one, and refuses their packets from now on.
+pub fn ScanReceiver.forget_before(edit self, number: u64) {
+  // `remove_range` would visit the whole map, even to remove one scan.
+  while @scans.first() is some(oldest) and oldest.key < number {
+    decreases @scans.size
+
+    _ = @scans.pop_first()
+  }
+
+  @first_kept = max(@first_kept, number)
 }

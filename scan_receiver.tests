@@ -196,3 +196,26 @@ test "each kind of receiver refuses the other's packets, and both kinds have a s
 
   expect of_batches.readings(7) == [:missing] and of_scans.readings(7) == [:missing]
 }
+
+test "a reading can be asked for by its exact name" {
+  packets = ScanLink(plant).encode(7, scan_7)
+  listener = receiver_of(plant, packets[..each(0..=4)])
+  expect plant.channels.map(channel => listener.reading(7, channel.name)) == listener.readings(7)
+  expect listener.reading(7, "Flow") fails UnknownChannel { name: "Flow" }
+  expect listener.reading(7, "") fails UnknownChannel { name: "" }
+  expect "{UnknownChannel { name: "Flow" }}" == `no channel is named "Flow"`
+}
+
+test "a forgotten scan is freed, and can't come back" {
+  sender = ScanLink(plant)
+  var listener = receiver_of(plant, sender.encode(7, scan_7) + sender.encode(8, scan_7))
+  kept = listener.readings(8)
+
+  listener.forget_before(8)
+  listener.forget_before(1)
+  expect listener.scans.keys() == [8] and listener.readings(8) == kept
+  for bytes in sender.encode(7, scan_7) { expect listener.receive(bytes) fails :too_late(7) }
+  expect listener.readings(7) fails Forgotten { batch: 7 }
+  expect listener.reading(7, "flow") fails Forgotten { batch: 7 }
+  expect listener.reading(7, "Flow") fails UnknownChannel { .. }
+}
