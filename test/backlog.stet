@@ -1,6 +1,6 @@
-// Checks that no call on a receiver slows down as it keeps more batches.
+// Checks that no call on a receiver slows down as it keeps more batches, or more scans.
 
-import oneway { Link, Receiver, Settings }
+import oneway { Channel, Link, Reading, Receiver, ScanLink, ScanReceiver, ScanSettings, Settings }
 
 const small_backlog = 2000
 const large_backlog = 1_000_000
@@ -26,29 +26,58 @@ type Call =
   | forget_none
   | forget_one
 
+// Both ends of either kind of link, with one value in each batch or scan.
+type Ends = batches(Link, Receiver) | scans(ScanLink, ScanReceiver)
+
+type Half = row | column
+
+fn Ends.send(edit self, number: u64, half: Half) {
+  match edit self {
+    :batches(link, receiver) => {
+      packets = link.encode(number, [1.0])
+      _ = receiver.receive(if half == :row { packets.row } else { packets.column })
+    }
+    :scans(link, receiver) => _ = receiver.receive(link.encode(number, [1.0])[Int(half)])
+  }
+}
+
+fn Ends.readings(self, number: u64) -> List<Reading> {
+  match self {
+    :batches(_, receiver) => receiver.readings(number)
+    :scans(_, receiver) => receiver.readings(number) + [receiver.reading(number, "level")]
+  }
+}
+
+fn Ends.forget_before(edit self, number: u64) {
+  match edit self {
+    :batches(_, receiver) => receiver.forget_before(number)
+    :scans(_, receiver) => receiver.forget_before(number)
+  }
+}
+
 // Makes the nth call of one kind.
-fn perform(call: Call, n: u64, edit receiver: Receiver, link: Link, backlog: u64) {
+fn perform(call: Call, n: u64, edit ends: Ends, backlog: u64) {
   middle = oldest + backlog - rounds * calls_per_round + 2 * n
   match call {
-    :receive_newest => _ = receiver.receive(link.encode(oldest + 2 * backlog + n, [1.0]).row)
-    :receive_oldest => _ = receiver.receive(link.encode(oldest - 1 - n, [1.0]).row)
-    :receive_between => _ = receiver.receive(link.encode(middle + 1, [1.0]).row)
-    :receive_second_half => _ = receiver.receive(link.encode(middle, [1.0]).column)
-    :receive_duplicate => _ = receiver.receive(link.encode(middle, [1.0]).row)
-    :get_readings => if receiver.readings(middle)[0] is :missing { panic("a batch was lost") }
-    :forget_none => receiver.forget_before(n)
-    :forget_one => receiver.forget_before(oldest + 2 * n + 1)
+    :receive_newest => ends.send(oldest + 2 * backlog + n, :row)
+    :receive_oldest => ends.send(oldest - 1 - n, :row)
+    :receive_between => ends.send(middle + 1, :row)
+    :receive_second_half => ends.send(middle, :column)
+    :receive_duplicate => ends.send(middle, :row)
+    :get_readings => if ends.readings(middle).has(:missing) { panic("a batch was lost") }
+    :forget_none => ends.forget_before(n)
+    :forget_one => ends.forget_before(oldest + 2 * n + 1)
   }
 }
 
 // Returns the time of the quickest round, since other programs can only make a round slower.
-fn time_of(call: Call, link: Link, backlog: u64) -> Duration {
-  var receiver = Receiver(link), quickest = 1h
-  for i in 0..backlog { _ = receiver.receive(link.encode(oldest + 2 * i, [1.0]).row) }
+fn time_of(call: Call, empty: Ends, backlog: u64) -> Duration {
+  var ends = copy empty, quickest = 1h
+  for i in 0..backlog { ends.send(oldest + 2 * i, :row) }
   for round in 0..u64(rounds) {
     start = Clock.monotonic()
     for i in 0..u64(calls_per_round) {
-      perform(call, round * calls_per_round + i, edit receiver, link, backlog)
+      perform(call, round * calls_per_round + i, edit ends, backlog)
     }
 
     quickest = min(quickest, Clock.monotonic() - start)
@@ -57,17 +86,25 @@ fn time_of(call: Call, link: Link, backlog: u64) -> Duration {
   quickest
 }
 
-fn main() -> u8 {
-  link = Link(Settings { low: 0.0, high: 9.0, bit_budget: 16, expected_loss: 0.01, batch_size: 1 })
-  var code = u8(0)
+fn keeps_up(kind: Str, empty: Ends) -> Bool {
+  var is_fast = true
   for call in Call.all {
-    (small, large) = (time_of(call, link, small_backlog), time_of(call, link, large_backlog))
-    Console.print("{call.name}: {small} with a small backlog, and {large} with a large one")
+    (small, large) = (time_of(call, empty, small_backlog), time_of(call, empty, large_backlog))
+    Console.print("{call.name}: {small} with a few {kind}, and {large} with many")
     if large > max(small, shortest_time) * allowed_slowdown {
-      Log.line("{call.name} slows down as the backlog grows")
-      code = 1
+      Log.line("{call.name} slows down as the backlog of {kind} grows")
+      is_fast = false
     }
   }
 
-  code
+  is_fast
+}
+
+fn main() -> u8 {
+  link = Link(Settings { low: 0.0, high: 9.0, bit_budget: 16, expected_loss: 0.01, batch_size: 1 })
+  level = Channel { name: "level", low: 0.0, high: 9.0, bit_budget: 16 }
+  scan_link = ScanLink(ScanSettings { channels: [level], expected_loss: 0.01, packet_limit: 32 })
+  batches_keep_up = keeps_up("batches", :batches(link, Receiver(link)))
+  scans_keep_up = keeps_up("scans", :scans(scan_link, ScanReceiver(scan_link)))
+  if batches_keep_up and scans_keep_up { 0 } else { 1 }
 }
