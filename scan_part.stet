@@ -2,8 +2,10 @@
 
 must not panic
 
+part proofs/scan_part
+
 import cursor/low_bits
-import ./coder { Coder, Coders }
+import ./coder { Coder, Coders, IndexBits }
 import ./packet { scan_overhead }
 
 pub const max_channels = 65_535
@@ -31,16 +33,47 @@ pub Part is Coders {
 // The position after its last channel.
 pub fn Part.end(self) -> Size { @first + @coders.size }
 
-pub fn Part.packet_size(self) -> Size { packet_size_for(@bits) }
+pub fn Part.packet_size(self) -> Size {
+  claim result == 28 + (bits_of(@coders) + 7) / 8
+
+  packet_size_for(@bits)
+}
 
 fn packet_size_for(bits: Size) -> Size { scan_overhead + (bits + 7) / 8 }
+
+// Whether each of that many channels is in exactly one part, and the parts are in order.
+pub spec fn are_parts_of(parts: [Part], count: Int) -> Bool {
+  parts.size <= count and count == channels_before(parts, parts.size) and every i, part in parts {
+    part.first == channels_before(parts, i) and part.end() <= count
+  }
+}
+
+// How many channels come before the part with this number.
+pub spec fn channels_before(parts: [Part], number: Int) -> Int {
+  require 0 <= number <= parts.size
+
+  if number == 0 { 0 } else { parts[number - 1].end() }
+}
+
+// Whether it's a run of these coders that fits within the limit, and has no room for the next.
+pub spec fn Part.is_longest(self, coders: [Coder], limit: Int) -> Bool {
+  @end() <= coders.size
+    and identical(@coders, coders[@first..@end()])
+    and @packet_size() <= limit
+    and (@end() == coders.size or @bits + coders[@end()].bits > 8 * (limit - 28))
+}
 
 // Gives each part in turn as many channels as fit within the limit.
 pub fn divide(coders: [Coder], limit: PacketLimit) -> List<Part> {
   require coders.size <= max_channels
 
+  claim are_parts_of(result, coders.size)
+  claim every part in result { part.is_longest(coders, limit) }
+
   var parts = List<Part>(), first = 0
   while first < coders.size {
+    invariant 0 <= first <= coders.size and are_parts_of(parts, first)
+    invariant every earlier in parts { earlier.is_longest(coders, limit) }
     decreases coders.size - first
 
     part = longest_part(coders, first, limit)
@@ -54,8 +87,13 @@ pub fn divide(coders: [Coder], limit: PacketLimit) -> List<Part> {
 fn longest_part(coders: [Coder], first: Size, limit: PacketLimit) -> Part {
   require first < coders.size <= max_channels
 
+  claim result.first == first, result.is_longest(coders, limit)
+
   var end = first + 1, bits: Size = coders[first].bits
   while end < coders.size and packet_size_for(bits + coders[end].bits) <= limit {
+    invariant first < end <= coders.size and bits <= 32 * (end - first)
+    invariant bits == bits_of(coders[first..end]) and packet_size_for(bits) <= limit
+
     bits += coders[end].bits
     end += 1
   }
@@ -63,21 +101,49 @@ fn longest_part(coders: [Coder], first: Size, limit: PacketLimit) -> Part {
   Part { first, coders: coders[first..end], bits }
 }
 
+// The index of one of its channels, read one bit at a time.
+pub spec fn Part.index_at(self, packed: [u8], i: Int) -> Int {
+  require 0 <= i < @coders.size
+
+  low_bits.number_at(packed, bits_of(@coders[..i]), @coders[i].bits)
+}
+
 // Stores an index for each channel as packing.stet does, but each in its own channel's bits.
 pub fn Part.pack(self, indexes: [u32]) -> List<u8> {
   require indexes.size == @coders.size
+  proved require every i, index in indexes { index < 1 << @coders[i].bits }
+
+  claim result.size == (@bits + 7) / 8
+  claim every i, index in indexes { @index_at(result, i) == index }
 
   var writer = low_bits.Writer.new()
-  for i, index in indexes { writer.put(index, @coders[i].bits) }
+  for i, index in indexes {
+    invariant has_written(writer, self, indexes, i)
+
+    spec earlier = writer
+    writer.put(index, @coders[i].bits)
+    proof putting_adds_index(writer, earlier, self, indexes, i)
+  }
+
+  spec unpadded = writer
   writer.align()
+  proof padding_keeps_indexes(writer, unpadded, self, indexes)
   writer.finish()
 }
 
 pub fn Part.unpack(self, packed: [u8]) -> List<u32> {
   require packed.size == (@bits + 7) / 8
 
+  claim result.size == @coders.size
+  claim every i, index in result { index == @index_at(packed, i) }
+
   var indexes = List.filled(@coders.size, u32(0)), first_bit = 0
   for i, coder in @coders {
+    invariant indexes.size == @coders.size
+    invariant 0 <= first_bit <= 32 * i and first_bit == bits_of(@coders[..i])
+    invariant every k in 0..i { indexes[k] == @index_at(packed, k) }
+
+    proof peek_gives_number(packed, first_bit, coder.bits)
     mask = (u64(1) << coder.bits) - 1
     indexes[i] = u32.wrap(low_bits.peek_at(packed, first_bit) & mask)
     first_bit += coder.bits
