@@ -3,11 +3,11 @@
 must only panic explicitly
 
 import crc
-import ./band { Band }
+import ./band { Band, Side }
 import ./coder { Coder, Coders, IndexBits, table_size }
 import ./link { BadSetting, index_bits }
-import ./packet { Header }
-import ./scan_part { PacketLimit, Part, divide, max_channels }
+import ./packet { Header, header_of, is_well_formed, payload_of }
+import ./scan_part { PacketLimit, Part, are_parts_of, divide, max_channels }
 import ./tuning { Loss, best_band }
 
 // One sensor. Its range and its budget are as in a single sensor's Settings.
@@ -62,8 +62,76 @@ pub type ScanLink {
   internal readonly stream: u32,
   internal readonly settings_checksum: u32,
 }
+  claim 1 <= @positions.size <= max_channels, are_parts_of(@layout, @positions.size)
+  claim every _, position in @positions { position < @positions.size }
+
+spec fn has_own_name(channels: [Channel], position: Int) -> Bool {
+  require 0 <= position < channels.size
+
+  name = channels[position].name
+  name.size > 0 and every earlier in 0..position { channels[earlier].name != name }
+}
+
+spec fn Channel.has_budget(self) -> Bool { 6 <= @bit_budget <= 64 }
+
+// Most ranges beyond these limits work too.
+spec fn Channel.has_ordinary_range(self) -> Bool {
+  -1e50 <= @low and @high <= 1e50 and @high - @low >= 1e-50
+}
+
+// Whether a coder has this channel's range, and the table that its budget and the loss call for.
+internal spec fn Channel.is_coded_by(self, chosen: Coder, loss: F64) -> Bool {
+  identical(chosen.scale.low, @low)
+    and identical(chosen.scale.high, @high)
+    and chosen.bits == @bit_budget / 2
+    and 0.0 <= loss <= 1.0
+    and chosen.band == best_band(table_size(chosen.bits), loss)
+}
+
+spec fn are_sound_before(channels: [Channel], end: Int) -> Bool {
+  end <= channels.size and every i in 0..end {
+    has_own_name(channels, i) and channels[i].has_budget() and channels[i].low < channels[i].high
+  }
+}
 
 pub fn ScanLink.new(settings: ScanSettings) -> ScanLink fails BadScanSetting {
+  spec channels = settings.channels
+  spec has_count = 1 <= channels.size <= 65_535
+  spec has_limit = settings.packet_limit >= 32
+  spec has_loss = 0.0 <= settings.expected_loss <= 1.0
+
+  // A setting is only blamed if it's at fault, and a channel only if it's the first that is.
+  claim if fails :channel_count { not has_count }
+  claim if fails :packet_limit { not has_limit }
+  claim if fails :expected_loss { not has_loss }
+  claim if fails :name(i) { i < channels.size and not has_own_name(channels, i) }
+  claim if fails :bit_budget(i) { i < channels.size and not channels[i].has_budget() }
+  claim if fails :range(i) { i < channels.size and not channels[i].has_ordinary_range() }
+  claim if fails :name(i) | :bit_budget(i) | :range(i) { are_sound_before(channels, i) }
+  claim if succeeds {
+    has_count and has_limit and has_loss and are_sound_before(channels, channels.size)
+  }
+
+  claim if succeeds {
+    result.stream == settings.stream and result.positions.size == channels.size
+  }
+
+  claim if succeeds {
+    every i, each in channels { result.positions.get(each.name) == i }
+  }
+
+  claim if succeeds {
+    every part in result.layout { part.packet_size() <= settings.packet_limit }
+  }
+
+  claim if succeeds {
+    every part in result.layout {
+      every i, chosen in part.coders {
+        channels[part.first + i].is_coded_by(chosen, settings.expected_loss)
+      }
+    }
+  }
+
   if not (1 <= settings.channels.size <= max_channels) { fail :channel_count }
   limit = PacketLimit.of(settings.packet_limit) else fail :packet_limit
   loss = Loss.of(settings.expected_loss) else fail :expected_loss
@@ -72,6 +140,17 @@ pub fn ScanLink.new(settings: ScanSettings) -> ScanLink fails BadScanSetting {
   var bands = Map<IndexBits, Band>()
   var positions = Map<Text, Size>(), coders = List<Coder>()
   for position, channel in settings.channels {
+    invariant positions.size == position and coders.size == position
+    invariant are_sound_before(channels, position)
+    invariant every i in 0..position { positions.get(channels[i].name) == i }
+    invariant every name, i in positions { i < position and channels[i].name == name }
+    invariant every size, best in bands { best == best_band(table_size(size), loss) }
+    invariant every size, best in bands {
+      best.size == table_size(size) and best.keeps_to_quarter()
+    }
+
+    invariant every i, chosen in coders { channels[i].is_coded_by(chosen, loss) }
+
     if channel.name.is_empty() or positions.has(channel.name) { fail :name(position) }
     bits = index_bits(channel.bit_budget) else fail :bit_budget(position)
     band = bands.get_or_insert_by(bits, () => best_band(table_size(bits), loss))
@@ -86,6 +165,8 @@ pub fn ScanLink.new(settings: ScanSettings) -> ScanLink fails BadScanSetting {
 
 // The sizes of the parts and of the names are included, so no two lists give the same bytes.
 fn checksum_settings(channels: [Channel], layout: [Part]) -> u32 {
+  proved require are_parts_of(layout, channels.size)
+
   var bytes = List<u8>()
   for part in layout {
     bytes.put_le16(u16(part.coders.size))
@@ -119,18 +200,78 @@ pub fn ScanLink.parts(self) -> List<ScanPart> {
 internal fn ScanLink.part_of(self, position: Size) -> u16 {
   require position < @positions.size
 
+  claim result < @layout.size and @layout[result].first <= position < @layout[result].end()
+
   u16(@layout.partition_point(part => part.end() <= position))
+}
+
+// Whether the bytes are an undamaged packet that has this link's stream and settings, and the
+// number and size of one of its parts.
+internal spec fn ScanLink.owns(self, bytes: [u8]) -> Bool {
+  is_well_formed(bytes)
+    and header_of(bytes).stream == @stream
+    and header_of(bytes).settings_checksum == @settings_checksum
+    and header_of(bytes).part is some(number)
+    and number < @layout.size
+    and bytes.size == @layout[number].packet_size()
+}
+
+// Whether the bytes are this link's packet for one side of one part of a scan with these values.
+internal spec fn ScanLink.describes(
+  self,
+  bytes: [u8],
+  scan: u64,
+  part: Int,
+  side: Side,
+  values: [F64],
+) -> Bool {
+  @owns(bytes)
+    and header_of(bytes).batch == scan
+    and header_of(bytes).part is some(number)
+    and number == part
+    and header_of(bytes).side == side
+    and values.size == @positions.size
+    and is_payload(payload_of(bytes), @layout[part], side, values)
+}
+
+// Whether the bytes are a part's packed rows for a scan with these values, or its packed columns.
+spec fn is_payload(bytes: [u8], part: Part, side: Side, values: [F64]) -> Bool {
+  part.end() <= values.size
+    and bytes.size == (part.bits + 7) / 8
+    and every i, chosen in part.coders {
+      part.index_at(bytes, i) == chosen.encode(values[part.first + i]).index(side)
+    }
 }
 
 // Returns a scan's packets in the order to send them: every part's row, and then every part's
 // column. It takes a value for each channel, and each scan of a stream needs its own number.
 pub fn ScanLink.encode(self, scan: u64, values: [F64]) -> List<List<u8>> fails WrongScanSize {
+  spec count = @layout.size
+
+  claim fails == (values.size != @positions.size)
+  claim if succeeds {
+    result.size == 2 * count and every i in 0..count {
+      @describes(result[i], scan, i, :row, values)
+        and @describes(result[count + i], scan, i, :column, values)
+    }
+  }
+
+  claim if succeeds {
+    every bytes in result {
+      @owns(bytes) and header_of(bytes).batch_checksum == header_of(result[0]).batch_checksum
+    }
+  }
+
   if values.size != @positions.size {
     fail WrongScanSize { expected: @positions.size, found: values.size }
   }
 
   var rows = List<List<u8>>(), columns = List<List<u8>>()
-  for part in @layout {
+  for done, part in @layout {
+    invariant rows.size == done and columns.size == done
+    invariant every i, packed in rows { is_payload(packed, @layout[i], :row, values) }
+    invariant every i, packed in columns { is_payload(packed, @layout[i], :column, values) }
+
     (row_indexes, column_indexes) = part.encode_all(values[part.first..part.end()])
     rows.push(part.pack(row_indexes))
     columns.push(part.pack(column_indexes))
@@ -155,6 +296,14 @@ fn checksum_all(earlier: u32, payloads: [List<u8>]) -> u32 {
 
 fn write_parts(header: Header, payloads: [List<u8>]) -> List<List<u8>> {
   require payloads.size <= max_channels
+  proved require every payload in payloads { payload.size <= 4 * max_channels }
+
+  claim result.size == payloads.size
+  claim every i, bytes in result {
+    is_well_formed(bytes)
+      and header_of(bytes) == Header { ..header, part: u16(i) }
+      and payload_of(bytes) == payloads[i]
+  }
 
   List.filled_by(payloads.size, i => packet.write(Header { ..header, part: u16(i) }, payloads[i]))
 }
