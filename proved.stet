@@ -1,12 +1,16 @@
 // Laws that involve several calls. This file has no "pub module" line, so the package's users can't
 // import it.
 
+part proved_scans
+
 import ./batch { Batch, Description }
 import ./coder { Coder, either_reports_value }
-import ./link { Link, Packets }
+import ./link { Link, Packets, Settings }
 import ./packet { changed_byte_shows, header_of }
 import ./reading { Reading }
 import ./receiver { Receiver }
+import ./scan_link { ScanLink, ScanSettings }
+import ./scan_receiver { ScanReceiver }
 
 // Returns none if either description is refused.
 fn merged(coder: Coder, first: Description, second: Description) -> Batch? {

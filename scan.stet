@@ -66,8 +66,9 @@ internal fn Scan.add(edit self, layout: [Part], part: u16, take description: Des
 
   claim @is_valid(layout), @checksum == old @checksum
   claim if old description.batch_checksum != @checksum { fails :conflict }
+  claim if fails { identical(self, old self) }
   claim every other: u16 {
-    if fails or other != part { @parts.get(other) == (old @parts).get(other) }
+    other == part or @parts.get(other) == (old @parts).get(other)
   }
 
   claim if succeeds {

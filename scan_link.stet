@@ -7,6 +7,7 @@ import ./band { Band, Side }
 import ./coder { Coder, Coders, IndexBits, table_size }
 import ./link { BadSetting, index_bits }
 import ./packet { Header, header_of, is_well_formed, payload_of }
+import ./scale { Scale }
 import ./scan_part { PacketLimit, Part, are_parts_of, divide, max_channels }
 import ./tuning { Loss, best_band }
 
@@ -83,6 +84,7 @@ spec fn Channel.has_ordinary_range(self) -> Bool {
 internal spec fn Channel.is_coded_by(self, chosen: Coder, loss: F64) -> Bool {
   identical(chosen.scale.low, @low)
     and identical(chosen.scale.high, @high)
+    and identical(Scale.of(@low, @high, chosen.band.cells), some(chosen.scale))
     and chosen.bits == @bit_budget / 2
     and 0.0 <= loss <= 1.0
     and chosen.band == best_band(table_size(chosen.bits), loss)

@@ -74,9 +74,13 @@ pub fn ScanReceiver.receive(edit self, bytes: [u8]) -> u64 fails Refusal {
   }
 
   // It changes just its own part of its own scan.
-  claim every number: u64, part: u16 {
-    if fails or number != result or part != header_of(bytes).part {
-      @arrived(number, part) == (old self).arrived(number, part)
+  claim every number: u64 {
+    if fails or number != result { identical(@scans.get(number), (old @scans).get(number)) }
+  }
+
+  claim if succeeds {
+    every part: u16 {
+      part == header_of(bytes).part or @arrived(result, part) == (old self).arrived(result, part)
     }
   }
 
@@ -90,12 +94,6 @@ pub fn ScanReceiver.receive(edit self, bytes: [u8]) -> u64 fails Refusal {
   // The first packet of a scan sets its checksum, and one of any part that differs is a conflict.
   claim if succeeds {
     @scans.get(result) is some(stored) and stored.checksum == header_of(bytes).batch_checksum
-  }
-
-  claim every number: u64 {
-    if (old @scans).get(number) is some(earlier) {
-      @scans.get(number) is some(stored) and stored.checksum == earlier.checksum
-    }
   }
 
   claim if @link.owns(bytes) and (old @scans).get(header_of(bytes).batch) is some(earlier) {
