@@ -5,7 +5,8 @@ gives a rough value, which covers at most a quarter of the range, and both give 
 as an interval that contains the true value. A few extreme cases blunt that, as "Where it isn't
 sharper" says.
 
-Add it with `stet add PATH/TO/THIS/FOLDER plant/oneway`.
+Add it with `stet add PATH/TO/THIS/FOLDER plant/oneway`. A `Link` carries one sensor, as here, and a
+`ScanLink` carries a whole plant's, as "Whole scans" shows.
 
 ```stet
 import plant/oneway { Link, Receiver, Settings }
@@ -49,7 +50,7 @@ demo/main.stet is a longer program, with a link that loses, repeats and reorders
 | `receiver.receive(bytes)` | Takes in a packet, and returns its batch's number. It fails with a `Refusal` if the packet is damaged, is for other settings or another stream, conflicts with an earlier one, or is too late. |
 | `receiver.readings(batch)` | Returns a `Reading` for each value: `:fine`, `:rough`, `:missing`, `:below` or `:above` the range, or `:not_a_number`. A reading has `interval()`, and `estimate()` for its middle. |
 | `receiver.forget_before(batch)` | Frees older batches. After that, their packets are refused and `readings` fails for them. |
-| `stream_of(bytes)` | Says which receiver a packet is for, if you give each sensor its own `stream` in its settings. |
+| `stream_of(bytes)` | Says which receiver a packet is for, if you give each link its own `stream` in its settings. It takes a scan's packets too. |
 
 - **Send a batch's two packets apart,** in time or by route, so that one burst doesn't take both.
 - **Never use a batch number twice** in a stream, even after a restart. The time makes a good one.
@@ -57,6 +58,86 @@ demo/main.stet is a longer program, with a link that loses, repeats and reorders
   always refuses the new packets, and doesn't have to rely on a checksum to notice.
 - **Packets aren't authenticated.** A checksum catches accidents, but not forgery. The format is at
   the top of packet.stet.
+
+## Whole scans
+A scan has one value for each of 1 to 65,535 channels, and each channel has its own name, range and
+budget. The channels are divided into parts, in order. A part takes as many as fit within
+`packet_limit`, which is 32 bytes or more, and has a row packet and a column packet. So 200 channels
+of 16 bits can go in two packets of 228 bytes.
+
+```stet
+import plant/oneway { Channel, Reading, ScanLink, ScanReceiver, ScanSettings }
+
+// Both ends need the same settings.
+const settings = ScanSettings {
+  channels: [
+    Channel { name: "boiler", low: 0.0, high: 150.0, bit_budget: 16 },
+    Channel { name: "pressure", low: 0.0, high: 10.0, bit_budget: 13 },
+    Channel { name: "frequency", low: 49.5, high: 50.5, bit_budget: 24 },
+    Channel { name: "flow", low: -20.0, high: 500.0, bit_budget: 20 },
+  ],
+  expected_loss: 0.01,
+  packet_limit: 32,  // This is so small that flow needs a second part.
+}
+
+fn describe(reading: Reading) -> Text {
+  interval = reading.interval() else return "no value"
+  "{interval.low.to_fixed(2)} to {interval.high.to_fixed(2)}"
+}
+
+fn main() {
+  // The sender turns scan 7 into four packets: the two parts' rows, and then their columns.
+  packets = ScanLink(settings).encode(7, [81.3, 6.2, 50.02, 310.0])
+
+  // The first is lost.
+  var receiver = ScanReceiver(ScanLink(settings))
+  for packet in packets[1..] {
+    _ = receiver.receive(packet) catch refusal { Log.line("skipped a packet: {refusal}") }
+  }
+
+  Console.print(describe(receiver.readings(7)[0]))      // 80.38 to 81.42
+  Console.print(describe(receiver.reading(7, "flow")))  // 309.91 to 310.04
+  receiver.forget_before(8)
+}
+```
+
+| Call | What it does |
+|-|-|
+| `ScanLink(settings)` | Chooses the tables and the parts. It fails with a `BadScanSetting`, which for a name, budget or range has the position of the first channel that's wrong, from 0. Names are compared exactly, and mustn't be empty or repeated. |
+| `link.parts()` | Returns each part's channels, as their `names` and the `first_position`, and its `packet_size`. |
+| `link.encode(scan, values)` | Takes one value for each channel, and returns every part's row and then every part's column. Send them in that order, and a burst no longer than the number of parts leaves nothing missing. |
+| `receiver.receive(bytes)` | Takes in a packet, and returns its scan's number, or fails with a `Refusal`. |
+| `receiver.readings(scan)` | Returns a `Reading` for each channel, in the list's order. |
+| `receiver.reading(scan, name)` | Returns one channel's. It fails with `UnknownChannel` if none has that name. |
+| `receiver.forget_before(scan)` | Frees older scans. After that, their packets are refused and asking for them fails. |
+
+- A channel's reading is exactly what a single sensor's link would give, with the same range, budget
+  and expected loss. So the advice above, and what follows about budgets and sharpness, apply to it.
+- If a number is reused, the scan that's heard first is kept, and every packet of the other is
+  refused as a `:conflict`.
+- A packet is refused as `:other_settings` if its sender's list differs anywhere in names, order,
+  ranges, tables or division into parts. Budgets, losses and limits that come to the same tables and
+  parts work together.
+- Each kind of receiver refuses the other kind's packets.
+
+### A scan's packets
+Numbers are little-endian, and each checksum is a CRC-32C. The framing comes to 28 bytes.
+
+| Bytes | What they hold |
+|-|-|
+| 1 | The format's version, which is 2. A single sensor's is 1. |
+| 1 | 0 for a row packet, or 1 for a column packet |
+| 4 | The stream |
+| 4 | The settings' checksum |
+| 8 | The scan's number |
+| 4 | The checksum of every part's packed rows, and then every part's packed columns |
+| 2 | The part's number, from 0 |
+| 1 or more | Each of the part's channels' index, in half its budget, rounded down. They're end to end, lowest bit first, and only the last byte is padded, with zeros. |
+| 4 | The checksum of all the bytes before it |
+
+The settings' checksum covers each part in turn: its number of channels (2 bytes), and then for each
+channel, the size of its name (8), its name in UTF-8, its low end (8), the bits in its index (1), its
+band's width (1) and its high end (8). The ends are IEEE 754 doubles, with −0 written as 0.
 
 ## What a budget buys
 `bit_budget` is from 6 to 64 bits a reading, and each packet gets half. A packet also has 26 bytes
@@ -153,6 +234,28 @@ short or lengthened, and one with a single byte changed.
   there, one of the two has more.
 - A rough or fine reading has an estimate, which is never below its interval.
 
+**Scans** (proved_scans.stet, scan_link.stet and scan_receiver.stet). Encode any scan, and give a new
+receiver for the same link its packets, mixed with other bytes and with forgetting as above. Then:
+- Each of the scan's own packets is accepted, every time.
+- A channel's reading depends only on its own value, and on which of its own part's two packets
+  arrived. It's the very reading that a single sensor's link with that range, budget and loss gives,
+  so what's proved above about a reading's interval holds for it.
+- Asking by a channel's name gives the reading at its position.
+
+That too stops at other bytes that pass for this scan. These never do: a packet of another scan or
+stream, a single sensor's, one that's cut short or lengthened, and one with a single byte changed. No
+scan's packet passes for a batch either. For any settings and any bytes:
+- Each channel is in one part, each part takes as many as fit, and no packet is over the limit. The
+  packets are every part's row, and then every part's column.
+- A refused packet changes no scan. One that's accepted changes only its own part of its own scan,
+  and widens no interval.
+- Once a scan has been heard, a packet of any part that has its number and another scan checksum is
+  refused. Forgetting old scans drops them all, and leaves the newer ones alone.
+- Settings are refused unless the number of channels, the limit, the loss, the names and the budgets
+  are as "Whole scans" and "Settings" say. Those are always accepted with ranges within the limits
+  under "Settings". If a channel is blamed, that setting of it is outside these limits, and no
+  earlier channel has a bad name, a bad budget or an empty range.
+
 ## What's only tested
 - That an estimate is its interval's middle, and is never above it. The tests include ends that are
   adjacent floats, and ends near the largest float.
@@ -163,8 +266,14 @@ short or lengthened, and one with a single byte changed.
 - That damage to more than one byte is refused, that different settings have different checksums,
   and that two batches with one number do. The checksums have 32 bits, so about one random case in
   four billion would get through. NOTES.md has two ranges that do.
-- That no call on a receiver slows down much as it keeps more batches, up to a million.
+- That no call on a receiver slows down much as it keeps more batches or scans, up to a million.
 - That the bands, bytes and intervals don't change from one version of this package to the next, for
   a sample of settings with an expected loss of up to 0.4. The links under "Links whose ends must
   upgrade together" are only held to this version. The proofs are about a single version.
+- For scans: that the settings' checksum covers every name, range, table and part, that a scan's
+  checksum covers all of its packets, and that the bytes are those under "A scan's packets". These
+  checksums have 32 bits too, with the same odds.
+- That `parts()` reports the parts that are used, and that a name that isn't in the list fails.
+- That 10,000 channels are set up in under two seconds. The slowest case, with every budget and no
+  loss expected, takes about 0.2 s.
 - Which `Refusal` is given, and that ranges beyond the limits under "Settings" are accepted.

@@ -3,6 +3,9 @@
 //
 // Both ends make a Link from the same Settings. The sender calls its `encode` for each batch of
 // values, and sends the two packets. The other end gives whatever arrives to a Receiver.
+//
+// A Link carries one sensor. To send all of a plant's sensors together, use a ScanLink and a
+// ScanReceiver in the same way.
 
 pub module
 
