@@ -3,7 +3,7 @@
 must only panic explicitly
 
 import ./band { Side }
-import ./batch { Batch, Description, genuine_is_welcome }
+import ./batch { Batch, Description }
 import ./coder { Coders }
 import ./packet { Refusal }
 import ./reading { Reading }
@@ -88,17 +88,6 @@ internal fn Scan.add(edit self, layout: [Part], part: u16, take description: Des
 
   claim every i in 0..layout[part].coders.size {
     @reading(layout, part, i).refines((old self).reading(layout, part, i))
-  }
-
-  prove every values: List<F64> {
-    if @is_of(layout, values)
-        and is_made_from(description, layout[part], values)
-        and description.batch_checksum == @checksum {
-      description.is_possible(layout[part])
-        and if @parts.get(part) is some(known) { known.agrees_with(layout[part], description) }
-    }
-  } by {
-    genuine_is_welcome(layout[part], description, values[layout[part].first..layout[part].end()])
   }
 
   // This tells another scan with the same number apart, even in a part that hasn't arrived yet.

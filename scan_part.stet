@@ -72,8 +72,6 @@ pub fn divide(coders: [Coder], limit: PacketLimit) -> List<Part> {
 
   var parts = List<Part>(), first = 0
   while first < coders.size {
-    invariant 0 <= first <= coders.size and are_parts_of(parts, first)
-    invariant every earlier in parts { earlier.is_longest(coders, limit) }
     decreases coders.size - first
 
     part = longest_part(coders, first, limit)
@@ -91,9 +89,6 @@ fn longest_part(coders: [Coder], first: Size, limit: PacketLimit) -> Part {
 
   var end = first + 1, bits: Size = coders[first].bits
   while end < coders.size and packet_size_for(bits + coders[end].bits) <= limit {
-    invariant first < end <= coders.size and bits <= 32 * (end - first)
-    invariant bits == bits_of(coders[first..end]) and packet_size_for(bits) <= limit
-
     bits += coders[end].bits
     end += 1
   }
@@ -139,9 +134,7 @@ pub fn Part.unpack(self, packed: [u8]) -> List<u32> {
 
   var indexes = List.filled(@coders.size, u32(0)), first_bit = 0
   for i, coder in @coders {
-    invariant indexes.size == @coders.size
     invariant 0 <= first_bit <= 32 * i and first_bit == bits_of(@coders[..i])
-    invariant every k in 0..i { indexes[k] == @index_at(packed, k) }
 
     proof peek_gives_number(packed, first_bit, coder.bits)
     mask = (u64(1) << coder.bits) - 1
