@@ -240,7 +240,7 @@ receiver for the same link its packets, mixed with other bytes and with forgetti
 - A channel's reading depends only on its own value, and on which of its own part's two packets
   arrived. It's the very reading that a single sensor's link with that range, budget and loss gives,
   so what's proved above about a reading's interval holds for it.
-- Asking by a channel's name gives the reading at its position.
+- Asking by a channel's name gives the reading at its position, and any other name fails.
 
 That too stops at other bytes that pass for this scan. These never do: a packet of another scan or
 stream, a single sensor's, one that's cut short or lengthened, and one with a single byte changed. No
@@ -273,7 +273,7 @@ scan's packet passes for a batch either. For any settings and any bytes:
 - For scans: that the settings' checksum covers every name, range, table and part, that a scan's
   checksum covers all of its packets, and that the bytes are those under "A scan's packets". These
   checksums have 32 bits too, with the same odds.
-- That `parts()` reports the parts that are used, and that a name that isn't in the list fails.
+- That `parts()` reports the parts that are used.
 - That 10,000 channels are set up in under two seconds. The slowest case, with every budget and no
   loss expected, takes about 0.2 s.
 - Which `Refusal` is given, and that ranges beyond the limits under "Settings" are accepted.

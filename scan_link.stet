@@ -123,7 +123,18 @@ pub fn ScanLink.new(settings: ScanSettings) -> ScanLink fails BadScanSetting {
   }
 
   claim if succeeds {
+    every name, i in result.positions { channels[i].name == name }
+  }
+
+  // Each part fits within the limit, and wouldn't with one more channel.
+  claim if succeeds {
     every part in result.layout { part.packet_size() <= settings.packet_limit }
+  }
+
+  claim if succeeds {
+    every i in 1..result.layout.size {
+      result.layout[i - 1].bits + result.layout[i].coders[0].bits > 8 * (settings.packet_limit - 28)
+    }
   }
 
   claim if succeeds {
