@@ -1,10 +1,12 @@
 # Notes
 
 ## Open questions
-None.
+- Which way should a reading's text be rounded? The ticket doesn't say, and its cases fit both
+  rounding to the nearest and rounding outward. The nearest would break rule 1: on the ticket's link,
+  20.01 would be `20 to 20` with no decimals. So it's rounded outward, to `19 to 21`.
 
 ## Rules that must always hold
-1. The interval that I'm given contains the value that was measured.
+1. The interval that I'm given contains the value that was measured, in a reading's text too.
 2. Either packet alone gives me a rough value, and both give me a fine one. A fine interval is
    narrower than a rough one, except where README.md says.
 3. Another packet never widens an interval.
@@ -24,6 +26,8 @@ None.
 14. No packet of a scan is larger than my limit, and losing one affects only the channels in it.
 15. Every rule that holds for a single sensor's readings holds for each channel's, with a scan in
     place of a batch.
+16. Every reading that a receiver gives me can be shown, with any count of decimals from 0 to 9.
+17. I can tell from the text alone which of the six kinds a reading is.
 
 ## Other rules
 - The range includes both its ends, and so does every interval.
@@ -64,3 +68,12 @@ None.
   `:other_stream` if that differs too.
 - Both kinds of receiver fail with the same `Refusal` and `Forgotten`, whose messages are worded for
   a single sensor. They call a scan a batch, and name only version 1 of the format.
+
+### Text
+- A low end is rounded down, and a high end up. The limit in `below` is rounded up, and the one in
+  `above` down, so that those stay true too.
+- A number that prints with a fraction and at most 15 significant digits is rounded from those digits,
+  so 0.1 is `0.10` either way. Any other is rounded from the float's exact value, so 1e23 is
+  `99999999999999991611392`.
+- A reading that I build myself may have a number that isn't finite, which is shown as `NaN`,
+  `Infinity` or `-Infinity`. No receiver gives one.
