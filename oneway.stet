@@ -30,6 +30,7 @@ pub type Receiver = receiver.Receiver
 pub type Refusal = packet.Refusal
 pub type Forgotten = receiver.Forgotten
 pub type Reading = reading.Reading
+pub type BadDecimals = reading.BadDecimals
 pub type Interval = scale.Interval
 
 pub type Channel = scan_link.Channel

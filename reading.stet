@@ -2,6 +2,7 @@
 
 must not panic
 
+import ./numeral { Decimals, numeral_of }
 import ./scale { Interval }
 
 pub type Reading =
@@ -41,6 +42,32 @@ pub fn Reading.estimate(self) -> F64? {
     :rough(interval) | :fine(interval) => interval.low + (interval.high - interval.low) / 2.0
     :missing | :below(_) | :above(_) | :not_a_number => none
   }
+}
+
+pub data BadDecimals { found: Int }
+
+pub BadDecimals is Shown {
+  fn text(self) -> Text { "decimals must be from 0 to 9, but {@found} was given" }
+}
+
+// Returns one short line, such as "19.87 to 20.02", "19.12 to 20.17 (rough)" or "below 0.00", with
+// from 0 to 9 decimals. The numbers are rounded outward, so the text is still true of the value.
+pub fn Reading.text(self, decimals: Int) -> Text fails BadDecimals {
+  claim succeeds == (0 <= decimals <= 9)
+
+  places = Decimals.of(decimals) else fail BadDecimals { found: decimals }
+  match self {
+    :fine(interval) => interval_text(interval, places)
+    :rough(interval) => "{interval_text(interval, places)} (rough)"
+    :below(limit) => "below {numeral_of(limit, places, :ceiling)}"
+    :above(limit) => "above {numeral_of(limit, places, :floor)}"
+    :not_a_number => "not a number"
+    :missing => "missing"
+  }
+}
+
+fn interval_text(ends: Interval, decimals: Decimals) -> Text {
+  "{numeral_of(ends.low, decimals, :floor)} to {numeral_of(ends.high, decimals, :ceiling)}"
 }
 
 // Whether the reading is a true report of this value.

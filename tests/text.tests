@@ -1,0 +1,153 @@
+// Sends values over a link, and checks the text of the readings that come out.
+
+import oneway {
+  BadDecimals, Channel, Interval, Link, Reading, Receiver, ScanLink, ScanReceiver, ScanSettings,
+  Settings,
+}
+import random
+
+data Heard { neither: Reading, row: Reading, column: Reading, both: Reading }
+
+fn link_for(low: F64, high: F64, bit_budget: Int = 16) -> Link {
+  Link(Settings { low, high, bit_budget, expected_loss: 0.01, batch_size: 1 })
+}
+
+fn reading_from(link: Link, packets: [List<u8>]) -> Reading {
+  var receiver = Receiver(link)
+  for bytes in packets { _ = receiver.receive(bytes) }
+  receiver.readings(0)[0]
+}
+
+fn send(link: Link, value: F64) -> Heard {
+  packets = link.encode(0, [value])
+  Heard {
+    neither: reading_from(link, []),
+    row: reading_from(link, [packets.row]),
+    column: reading_from(link, [packets.column]),
+    both: reading_from(link, [packets.row, packets.column]),
+  }
+}
+
+test "a value in range is shown as missing, rough or fine" {
+  boiler = link_for(0.0, 150.0)
+  heard = send(boiler, 20.0)
+  expect heard.neither.text(2) == "missing"
+  expect heard.row.text(2) == "19.12 to 20.17 (rough)"
+  expect heard.column.text(2) == "19.42 to 20.47 (rough)"
+  expect heard.both.text(2) == "19.87 to 20.02"
+  expect heard.both.text(9) == "19.870517928 to 20.019920319"
+  expect send(boiler, 100.0).both.text(2) == "99.95 to 100.10"
+  expect send(boiler, 100.0).both.text(3) == "99.950 to 100.100"
+}
+
+test "a value that's out of range, or not a number, is shown as such from either packet" {
+  (value, with_two, with_none) = each(
+    (-1.0, "below 0.00", "below 0"),
+    (151.0, "above 150.00", "above 150"),
+    (F64.nan(), "not a number", "not a number"),
+  )
+
+  heard = send(link_for(0.0, 150.0), value)
+  for reading in [heard.row, heard.column, heard.both] {
+    expect reading.text(2) == with_two and reading.text(0) == with_none
+  }
+}
+
+test "a scan's readings are shown alike by position and by name" {
+  link = ScanLink(ScanSettings {
+    channels: [
+      Channel { name: "pressure", low: 0.0, high: 10.0, bit_budget: 13 },
+      Channel { name: "flow", low: -20.0, high: 500.0, bit_budget: 20 },
+    ],
+    expected_loss: 0.01,
+    packet_limit: 1400,
+  })
+
+  var receiver = ScanReceiver(link)
+  for bytes in link.encode(0, [6.2, -0.2]) { _ = receiver.receive(bytes) }
+  expect receiver.readings(0).map(reading => reading.text(3))
+    == ["6.186 to 6.229", "-0.226 to -0.098"]
+  expect receiver.reading(0, "pressure").text(3) == "6.186 to 6.229"
+  expect receiver.reading(0, "flow").text(3) == "-0.226 to -0.098"
+}
+
+test "a range's end is shown as it was written" {
+  expect send(link_for(0.1, 0.7), 0.0).both.text(2) == "below 0.10"
+  expect send(link_for(0.1, 0.7), 1.0).both.text(2) == "above 0.70"
+  expect send(link_for(0.3, 1.1), 0.3).both.text(2) == "0.30 to 0.31"
+  expect send(link_for(0.3, 1.1), 1.1).both.text(2) == "1.09 to 1.10"
+  expect send(link_for(-5.0, -0.0), 1.0).both.text(1) == "above 0.0"
+  expect send(link_for(0.0, 1e21), F64.infinity()).both.text(1) == "above 1000000000000000000000.0"
+}
+
+test "a count of decimals outside 0 to 9 fails, whatever the reading is" {
+  decimals = each(-1, 10, Int.min_value(), Int.max_value())
+  heard = send(link_for(0.0, 150.0), each(20.0, -1.0, 151.0, F64.nan()))
+  for reading in [heard.neither, heard.row, heard.both] {
+    expect reading.text(decimals) fails BadDecimals { found } and found == decimals
+  }
+}
+
+expect "{BadDecimals { found: 10 }}" == "decimals must be from 0 to 9, but 10 was given"
+
+// Rounded to the nearest, these would be "20 to 20", "below 0" and "above 10".
+test "rounding doesn't leave the value out" {
+  expect send(link_for(0.0, 150.0), 20.01).both.text(0) == "19 to 21"
+  expect send(link_for(0.4, 9.6), 0.3).both.text(0) == "below 1"
+  expect send(link_for(0.4, 9.6), 9.7).both.text(0) == "above 9"
+}
+
+fn number_in(text: Str) -> F64 { text.to_float() else panic("it isn't a number") }
+
+// What someone who has only the text would take it to mean.
+fn read_back(text: Str) -> Reading {
+  match text.split(' ').list() {
+    [low, "to", high] => :fine(Interval { low: number_in(low), high: number_in(high) })
+    [low, "to", high, "(rough)"] => :rough(Interval { low: number_in(low), high: number_in(high) })
+    ["below", limit] => :below(number_in(limit))
+    ["above", limit] => :above(number_in(limit))
+    ["not", "a", "number"] => :not_a_number
+    ["missing"] => :missing
+    else => panic("it isn't a reading")
+  }
+}
+
+// Each text has its reading's kind and is true of the value, and a second packet doesn't widen it.
+fn is_shown_truly(link: Link, value: F64, decimals: Int) -> Bool {
+  heard = send(link, value)
+  both = read_back(heard.both.text(decimals))
+  [heard.row, heard.column].all(alone => match (alone, read_back(alone.text(decimals)), both) {
+    (:rough(_), :rough(outer), :fine(inner)) =>
+      outer.low <= inner.low <= value <= inner.high <= outer.high
+    (:below(_), :below(first), :below(second)) => value < first and first == second
+    (:above(_), :above(first), :above(second)) => value > first and first == second
+    (:not_a_number, :not_a_number, :not_a_number) => value.is_nan()
+    else => false
+  })
+}
+
+test "the text is true of the value, even at a cell's edge or on an extreme range" {
+  (low, high) = each(
+    (0.0, 150.0),
+    (-40.1, 125.3),
+    (0.3, 1.1),
+    (-0.7, -0.0004),
+    (-1e-290, 1e-290),
+    (1e15, 1e15 + 1.0),
+    (F64.min_value(), -1e300),
+  )
+
+  link = link_for(low, high, bit_budget: each(6, 16, 64))
+  var rng = random.new(1)
+  var values: List<F64> = [low, high, F64.nan(), F64.infinity()]
+  values.extend([low.nextafter(-F64.infinity()), high.nextafter(F64.infinity())])
+  for _ in 0..8 {
+    value = low + (high - low) * rng.float()
+    cell = send(link, value).both.interval() else panic("it has no interval")
+    values.extend([value, cell.low, cell.high])
+  }
+
+  for value in values {
+    for decimals in 0..=9 { expect is_shown_truly(link, value, decimals) }
+  }
+}
