@@ -14,6 +14,9 @@ const significand_bits = 53
 
 // A number that isn't finite is written as "NaN", "Infinity" or "-Infinity".
 pub fn numeral_of(number: F64, decimals: Decimals, rounding: Round) -> Text {
+  claim result is "NaN" | "Infinity" | "-Infinity"
+    or (result.size > 0 and every c in result.bytes { c is '0'..='9' | '.' | '-' })
+
   units = units_in(number, decimals, rounding) else return name_of(number)
   sign = if units.negative { "-" } else { "" }
   var digits = units.magnitude.decimal().pad_start(decimals + 1, '0')

@@ -55,6 +55,15 @@ pub BadDecimals is Shown {
 pub fn Reading.text(self, decimals: Int) -> Text fails BadDecimals {
   claim succeeds == (0 <= decimals <= 9)
 
+  // The text alone tells the kinds apart. A fine reading's is the one that has none of these.
+  claim if succeeds {
+    result.ends_with(" (rough)") == (self is :rough(_))
+      and result.starts_with("below ") == (self is :below(_))
+      and result.starts_with("above ") == (self is :above(_))
+      and (result == "not a number") == (self is :not_a_number)
+      and (result == "missing") == (self is :missing)
+  }
+
   places = Decimals.of(decimals) else fail BadDecimals { found: decimals }
   match self {
     :fine(interval) => interval_text(interval, places)
