@@ -14,27 +14,20 @@ import plant/oneway { Link, Receiver, Settings }
 // Both ends need the same settings.
 const boiler = Settings { low: 0.0, high: 150.0, bit_budget: 16, expected_loss: 0.01, batch_size: 3 }
 
-fn show(receiver: Receiver, batch: u64) {
-  if receiver.readings(batch)[0].interval() is some(interval) {
-    Console.print("{interval.low.to_fixed(2)} to {interval.high.to_fixed(2)}")
-  } else {
-    Console.print("no value")
-  }
-}
-
 fn main() {
   // The sender turns batch 0 into two packets of bytes.
   packets = Link(boiler).encode(0, [81.3, 81.9, 82.4])
 
   var receiver = Receiver(Link(boiler))
-  show(receiver, 0)  // no value
+  Console.print(receiver.readings(0)[0].text(2))  // missing
   for packet in [packets.column, packets.row] {
     batch = receiver.receive(packet) catch refusal {
       Log.line("skipped a packet: {refusal}")
       continue
     }
 
-    show(receiver, batch)  // 80.38 to 81.42, and then 81.27 to 81.42
+    // This prints 80.37 to 81.43 (rough), and then 81.27 to 81.43.
+    Console.print(receiver.readings(batch)[0].text(2))
   }
 
   receiver.forget_before(1)  // Batches are kept until you say so.
@@ -49,6 +42,7 @@ demo/main.stet is a longer program, with a link that loses, repeats and reorders
 | `link.encode(batch, values)` | Returns the batch's `row` and `column` packets. It takes exactly `batch_size` values, so fill a short batch with NaN. |
 | `receiver.receive(bytes)` | Takes in a packet, and returns its batch's number. It fails with a `Refusal` if the packet is damaged, is for other settings or another stream, conflicts with an earlier one, or is too late. |
 | `receiver.readings(batch)` | Returns a `Reading` for each value: `:fine`, `:rough`, `:missing`, `:below` or `:above` the range, or `:not_a_number`. A reading has `interval()`, and `estimate()` for its middle. |
+| `reading.text(decimals)` | Returns one short line, as "A reading as text" shows. |
 | `receiver.forget_before(batch)` | Frees older batches. After that, their packets are refused and `readings` fails for them. |
 | `stream_of(bytes)` | Says which receiver a packet is for, if you give each link its own `stream` in its settings. It takes a scan's packets too. |
 
@@ -66,7 +60,7 @@ budget. The channels are divided into parts, in order. A part takes as many as f
 of 16 bits can go in two packets of 228 bytes.
 
 ```stet
-import plant/oneway { Channel, Reading, ScanLink, ScanReceiver, ScanSettings }
+import plant/oneway { Channel, ScanLink, ScanReceiver, ScanSettings }
 
 // Both ends need the same settings.
 const settings = ScanSettings {
@@ -80,11 +74,6 @@ const settings = ScanSettings {
   packet_limit: 32,  // This is so small that flow needs a second part.
 }
 
-fn describe(reading: Reading) -> Text {
-  interval = reading.interval() else return "no value"
-  "{interval.low.to_fixed(2)} to {interval.high.to_fixed(2)}"
-}
-
 fn main() {
   // The sender turns scan 7 into four packets: the two parts' rows, and then their columns.
   packets = ScanLink(settings).encode(7, [81.3, 6.2, 50.02, 310.0])
@@ -95,8 +84,8 @@ fn main() {
     _ = receiver.receive(packet) catch refusal { Log.line("skipped a packet: {refusal}") }
   }
 
-  Console.print(describe(receiver.readings(7)[0]))      // 80.38 to 81.42
-  Console.print(describe(receiver.reading(7, "flow")))  // 309.91 to 310.04
+  Console.print(receiver.readings(7)[0].text(2))      // 80.37 to 81.43 (rough)
+  Console.print(receiver.reading(7, "flow").text(2))  // 309.91 to 310.04
   receiver.forget_before(8)
 }
 ```
@@ -138,6 +127,27 @@ Numbers are little-endian, and each checksum is a CRC-32C. The framing comes to 
 The settings' checksum covers each part in turn: its number of channels (2 bytes), and then for each
 channel, the size of its name (8), its name in UTF-8, its low end (8), the bits in its index (1), its
 band's width (1) and its high end (8). The ends are IEEE 754 doubles, with −0 written as 0.
+
+## A reading as text
+`reading.text(decimals)` words any reading, of a batch or a scan, for a log or a screen. It takes from
+0 to 9 decimals, and fails with `BadDecimals` for any other count, whatever the reading is.
+
+| Reading | With 2 decimals |
+|-|-|
+| `:fine` | `19.87 to 20.02` |
+| `:rough` | `19.12 to 20.17 (rough)` |
+| `:below` | `below 0.00` |
+| `:above` | `above 150.00` |
+| `:not_a_number` | `not a number` |
+| `:missing` | `missing` |
+
+- The numbers are the interval's ends, or the end of the range that the value passed. There's no name,
+  unit, padding or line break.
+- **They're rounded outward, so the text is still true of the value.** With no decimals, the fine
+  reading above is `19 to 21`, and a value outside a range of 0.4 to 9.6 is `below 1` or `above 9`. A
+  short decimal such as 0.1 is taken as you wrote it, though no float is exactly that.
+- Each has exactly that many decimals, with no point for 0, and at least one digit before them. It has
+  no exponent, plus sign or separators, and no minus sign if its digits are all zeros.
 
 ## What a budget buys
 `bit_budget` is from 6 to 64 bits a reading, and each packet gets half. A packet also has 26 bytes
@@ -186,6 +196,9 @@ These are the exceptions, and the settings to avoid. The intervals still contain
   interval may equal the fine one, as on a range of 1e15 to 1e15 + 1. The quarter is counted in
   cells, so this rounding can also take an interval past it. Keep a cell at least 1e-14 times the
   size of the range's larger end.
+- **Text with too few decimals** is blunter than its reading, since each end moves out to the next
+  number that can be shown. A fine and a rough reading may then show the same numbers, and those may
+  cover more than a quarter of the range.
 
 ## What's proved
 These hold for every setting and every float, with rounding taken into account. They're about calls
@@ -234,6 +247,11 @@ short or lengthened, and one with a single byte changed.
   there, one of the two has more.
 - A rough or fine reading has an estimate, which is never below its interval.
 
+**Text** (reading.stet):
+- Every reading can be shown with 0 to 9 decimals, without a panic, and any other count fails.
+- The text tells the kinds apart. It ends with ` (rough)`, starts with `below ` or `above `, or is
+  `not a number` or `missing`, exactly when the reading is of that kind. A fine one's does none of those.
+
 **Scans** (proved_scans.stet, scan_link.stet and scan_receiver.stet). Encode any scan, and give a new
 receiver for the same link its packets, mixed with other bytes and with forgetting as above. Then:
 - Each of the scan's own packets is accepted, every time.
@@ -259,6 +277,9 @@ scan's packet passes for a batch either. For any settings and any bytes:
 ## What's only tested
 - That an estimate is its interval's middle, and is never above it. The tests include ends that are
   adjacent floats, and ends near the largest float.
+- That the numbers in a reading's text are rounded and written as described, so that the text is true
+  of the value, and a second packet never widens it. They're compared with a plain version, on floats
+  of every size.
 - That cells are of equal size, so that fewer cells make a narrower interval, and a quarter of the
   cells make a quarter of the range.
 - That the width is a good one. On small tables, its mean squared error is within 2% of that of the

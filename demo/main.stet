@@ -1,7 +1,7 @@
 // Sends a boiler's temperatures over a link that loses, repeats and reorders packets, and prints
 // what the other end learns.
 
-import oneway { Link, Reading, Receiver, Settings }
+import oneway { Link, Receiver, Settings }
 import random
 
 const settings = Settings {
@@ -36,17 +36,6 @@ fn cross_link(sent: [List<u8>]) -> List<List<u8>> {
   arrived
 }
 
-fn describe(reading: Reading) -> Text {
-  match reading {
-    :fine(interval) => "fine   {interval.low.to_fixed(2)} to {interval.high.to_fixed(2)}"
-    :rough(interval) => "rough  {interval.low.to_fixed(2)} to {interval.high.to_fixed(2)}"
-    :below(limit) => "below  {limit}"
-    :above(limit) => "above  {limit}"
-    :not_a_number => "not a number"
-    :missing => "missing"
-  }
-}
-
 fn main() {
   // In the plant.
   link = Link(settings)
@@ -67,7 +56,7 @@ fn main() {
   for batch in 0..u64(batch_count) {
     for i, reading in receiver.readings(batch) {
       measured = temperatures(batch)[i].to_fixed(2)
-      Console.print("{"{batch}".pad_start(5)}  {measured.pad_start(8)}  {describe(reading)}")
+      Console.print("{"{batch}".pad_start(5)}  {measured.pad_start(8)}  {reading.text(2)}")
     }
   }
 }

@@ -1,4 +1,4 @@
-import oneway { Channel, Reading, ScanLink, ScanReceiver, ScanSettings }
+import oneway { Channel, ScanLink, ScanReceiver, ScanSettings }
 
 // Both ends need the same settings.
 const settings = ScanSettings {
@@ -12,11 +12,6 @@ const settings = ScanSettings {
   packet_limit: 32,  // This is so small that flow needs a second part.
 }
 
-fn describe(reading: Reading) -> Text {
-  interval = reading.interval() else return "no value"
-  "{interval.low.to_fixed(2)} to {interval.high.to_fixed(2)}"
-}
-
 fn main() {
   // The sender turns scan 7 into four packets: the two parts' rows, and then their columns.
   packets = ScanLink(settings).encode(7, [81.3, 6.2, 50.02, 310.0])
@@ -27,7 +22,7 @@ fn main() {
     _ = receiver.receive(packet) catch refusal { Log.line("skipped a packet: {refusal}") }
   }
 
-  Console.print(describe(receiver.readings(7)[0]))      // 80.38 to 81.42
-  Console.print(describe(receiver.reading(7, "flow")))  // 309.91 to 310.04
+  Console.print(receiver.readings(7)[0].text(2))      // 80.37 to 81.43 (rough)
+  Console.print(receiver.reading(7, "flow").text(2))  // 309.91 to 310.04
   receiver.forget_before(8)
 }

@@ -8,5 +8,5 @@ test "README.md has this example, and it prints what its comments say" {
 
   var stdout = FakeStdout.new()
   code = with Console = edit stdout, Log = FakeLog.new() { main() }
-  expect code == 0 and stdout.out.utf8_lossy() == "80.38 to 81.42\n309.91 to 310.04\n"
+  expect code == 0 and stdout.out.utf8_lossy() == "80.37 to 81.43 (rough)\n309.91 to 310.04\n"
 }
