@@ -248,7 +248,8 @@ short or lengthened, and one with a single byte changed.
 - A rough or fine reading has an estimate, which is never below its interval.
 
 **Text** (reading.stet):
-- Every reading can be shown with 0 to 9 decimals, without a panic, and any other count fails.
+- Every reading can be shown with 0 to 9 decimals, without a panic, and any other count fails. That
+  leaves out running out of stack in the `big` library, which the tests try on the most extreme floats.
 - The text tells the kinds apart. It ends with ` (rough)`, starts with `below ` or `above `, or is
   `not a number` or `missing`, exactly when the reading is of that kind. A fine one's does none of those.
 
