@@ -214,25 +214,27 @@ any older batches along the way. Then:
 - A value out of range is reported as below or above it, with the limit that it passed.
 - The readings depend only on which of the two arrived.
 
-That stops at other bytes that pass for this batch, by having its stream, number, size and settings'
-checksum, and a good checksum of their own. A forgery could, as could a reused batch number or very
-unlucky damage. It's proved that these never do: a packet of another batch or stream, one that's cut
-short or lengthened, and one with a single byte changed.
+Those rules suppose that no other packet passes for one of this batch's, by having its stream, number,
+size and settings' checksum, and a good checksum of its own. A forgery could, as could a reused batch
+number, very unlucky damage, or a sender whose different settings have the same checksum. It's proved
+that these never do: a packet of another batch or stream, and one of the link's own that's cut short,
+lengthened or changed in a single byte.
 
 **For any bytes at all:**
 - No packet widens an interval or makes a reading missing again. One that's refused changes no
   batch, and one that's accepted changes only its own.
-- A packet is only accepted if its size, all of its stream and its settings' checksum are the
-  receiver's, and it ends with the CRC-32C of every byte before that.
+- A packet is only accepted if its size, its stream and its settings' checksum are the receiver's, and
+  it ends with the CRC-32C of all its other bytes.
 - `stream_of` gives the stream of any packet that has a good checksum and a known format, and
   refuses all other bytes.
 - Two packets are only combined if they have the same batch checksum, and `encode` computes that
   over every row and every column.
 - A kept batch's readings are missing exactly when none of its packets has been accepted. Forgetting
   old batches drops them all, and leaves the newer ones alone.
-- Merging two descriptions of a batch gives the same result in either order, or is refused in both.
-  Merging either of them again changes nothing.
-- No index, sum or shift in the package can panic.
+- A batch's two descriptions give the same readings in either order, and a repeat changes nothing. If
+  they conflict, they do so in either order, and the first to arrive is kept.
+- No index, sum or shift in the package's own code can panic. That leaves out Stet's `sorted` library,
+  in which a receiver stores its batches or scans.
 
 **Settings:**
 - Settings are refused unless the budget is from 6 to 64, the expected loss is from 0 to 1, and the
@@ -241,11 +243,13 @@ short or lengthened, and one with a single byte changed.
 
 **Sizes:**
 - Each packet has exactly `packet_size()` bytes, and a reading's two indexes fit in the budget.
-- A fine interval is one cell, and a rough one is at most (width² + 1) / 2 cells.
-- A rough interval has at most a quarter of the range's cells, on every link and from either packet.
-- A rough interval has more than one cell, except perhaps for a value in the first or last cell. Even
-  there, one of the two has more.
+- Both packets together narrow a value in range to one of the table's cells.
+- Either packet alone narrows it to at most a quarter of the cells, and to at most (width² + 1) / 2.
+- One packet leaves more than one cell, so the second always rules some out. For a value in the first
+  or last cell, that's only sure of one of the two packets.
 - A rough or fine reading has an estimate, which is never below its interval.
+
+These proofs count cells. That the interval you're given is no wider than those cells is only tested.
 
 **Text** (reading.stet):
 - Every reading can be shown with 0 to 9 decimals, without a panic, and any other count fails. That
@@ -261,9 +265,11 @@ receiver for the same link its packets, mixed with other bytes and with forgetti
   so what's proved above about a reading's interval holds for it.
 - Asking by a channel's name gives the reading at its position, and any other name fails.
 
-That too stops at other bytes that pass for this scan. These never do: a packet of another scan or
-stream, a single sensor's, one that's cut short or lengthened, and one with a single byte changed. No
-scan's packet passes for a batch either. For any settings and any bytes:
+Those rules too suppose that no other packet passes for one of this scan's. These never do: a packet of
+another scan or stream, a single sensor's, and one of the link's own that's cut short, lengthened or
+changed in a single byte. No scan's packet passes for a batch either.
+
+For any scan settings and any bytes:
 - Each channel is in one part, each part takes as many as fit, and no packet is over the limit. The
   packets are every part's row, and then every part's column.
 - A refused packet changes no scan. One that's accepted changes only its own part of its own scan,
@@ -281,8 +287,8 @@ scan's packet passes for a batch either. For any settings and any bytes:
 - That the numbers in a reading's text are rounded and written as described, so that the text is true
   of the value, and a second packet never widens it. They're compared with a plain version, on floats
   of every size.
-- That cells are of equal size, so that fewer cells make a narrower interval, and a quarter of the
-  cells make a quarter of the range.
+- That an interval covers just its cells, and that cells are of equal size. So it's only tested that a
+  fine interval is narrower than a rough one, and that a rough one is at most a quarter of the range.
 - That the width is a good one. On small tables, its mean squared error is within 2% of that of the
   best width from 2 up that keeps to a quarter. No width that keeps to a quarter is ruled out.
 - That damage to more than one byte is refused, that different settings have different checksums,
