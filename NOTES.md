@@ -1,9 +1,7 @@
 # Notes
 
 ## Open questions
-- Which way should a reading's text be rounded? The ticket doesn't say, and its cases fit both
-  rounding to the nearest and rounding outward. The nearest would break rule 1: on the ticket's link,
-  20.01 would be `20 to 20` with no decimals. So it's rounded outward, to `19 to 21`.
+None.
 
 ## Rules that must always hold
 1. The interval that I'm given contains the value that was measured, in a reading's text too.
@@ -71,7 +69,8 @@
 
 ### Text
 - A low end is rounded down, and a high end up. The limit in `below` is rounded up, and the one in
-  `above` down, so that those stay true too.
+  `above` down, so that those stay true too. So with no decimals, a range of 49.5 to 50.5 gives
+  `below 50` and `above 50`.
 - A number that prints with a fraction and at most 15 significant digits is rounded from those digits,
   so 0.1 is `0.10` either way. Any other is rounded from the float's exact value, so 1e23 is
   `99999999999999991611392`.

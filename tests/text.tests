@@ -53,6 +53,12 @@ test "a value that's out of range, or not a number, is shown as such from either
   }
 }
 
+test "a range's limits are rounded so that the text stays true, even if they then meet" {
+  frequency = link_for(49.5, 50.5)
+  expect send(frequency, 49.4).both.text(0) == "below 50"
+  expect send(frequency, 50.6).both.text(0) == "above 50"
+}
+
 test "a scan's readings are shown alike by position and by name" {
   link = ScanLink(ScanSettings {
     channels: [
