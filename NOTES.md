@@ -34,8 +34,9 @@ None.
 - The bit budget covers both descriptions of one reading, and leaves out the packets' framing and the
   padding of their last byte. Each description gets half, so an odd bit goes unused.
 - A budget of 4 or 5 is refused, since it has room for only one cell.
-- If a batch number is reused, a receiver keeps the batch that it saw first, and refuses the other as
-  a conflict. So a sender that restarts its count at 0 isn't heard until it passes its old numbers.
+- A number belongs to whichever batch or scan is heard first, and another with that number is refused
+  as a conflict. So a sender that restarts its count at 0 is heard under any old number whose packets
+  were all lost, unless I've forgotten it. README.md has to give that limit.
 - A range is accepted even if its cells are as small as the gaps between floats.
 - A range is refused if a cell of the band that's chosen would be under 2.2e-308. So a few ranges
   under 1e-302 wide are accepted only because their band is held to a quarter, such as 0 to 5e-304

@@ -47,7 +47,11 @@ demo/main.stet is a longer program, with a link that loses, repeats and reorders
 | `stream_of(bytes)` | Says which receiver a packet is for, if you give each link its own `stream` in its settings. It takes a scan's packets too. |
 
 - **Send a batch's two packets apart,** in time or by route, so that one burst doesn't take both.
-- **Never use a batch number twice** in a stream, even after a restart. The time makes a good one.
+- **Never use a batch number twice** in a stream, even after a restart. The time makes a good one, so
+  long as the clock isn't set back. A receiver can't always tell that a number was reused, since a
+  number belongs to whichever batch is heard first. Another with that number is refused as a
+  `:conflict`. But if both of the earlier batch's packets were lost, the later one takes its place with
+  no warning, so a sender that restarts its count can put new values among your old ones.
 - **Give a stream a new number when you change its settings.** A receiver with the old settings then
   always refuses the new packets, and doesn't have to rely on a checksum to notice.
 - **Packets aren't authenticated.** A checksum catches accidents, but not forgery. The format is at
@@ -103,7 +107,8 @@ fn main() {
 - A channel's reading is exactly what a single sensor's link would give, with the same range, budget
   and expected loss. So the advice above, and what follows about budgets and sharpness, apply to it.
 - If a number is reused, the scan that's heard first is kept, and every packet of the other is
-  refused as a `:conflict`.
+  refused as a `:conflict`. So if all of the earlier scan's packets were lost, the later one takes its
+  place with no warning.
 - A packet is refused as `:other_settings` if its sender's list differs anywhere in names, order,
   ranges, tables or division into parts. Budgets, losses and limits that come to the same tables and
   parts work together.
