@@ -46,3 +46,10 @@ pub fn Ends.reading(self, number: u64) -> Reading {
     :scans(_, receiver) => receiver.readings(number)[0]
   }
 }
+
+pub fn Ends.forget_before(edit self, number: u64) {
+  match edit self {
+    :batches(_, receiver) => receiver.forget_before(number)
+    :scans(_, receiver) => receiver.forget_before(number)
+  }
+}

@@ -54,3 +54,61 @@ test "a number belongs to whichever is heard first" (kind: Kind, arrivals: List<
     }
   }
 }
+
+const now = 1_799_337_600
+const next_year = 1_830_873_600
+
+test "a packet from the future doesn't shut out the real ones" {
+  var ends = Ends(each(Kind.all))
+  future = each(u64(next_year), u64.max_value())
+  expect ends.receive(ends.encode(future, 20.0)[0]) == future
+  ends.forget_before(now - 100)
+  for bytes in ends.encode(now, 20.0) { expect ends.receive(bytes) == now }
+  expect ends.reading(now).text(2) == "19.87 to 20.02"
+}
+
+test "forgetting can't be undone, but a new receiver hears the real packets" {
+  kind = each(Kind.all)
+  var ends = Ends(kind)
+  expect ends.receive(ends.encode(next_year, 20.0)[0]) == next_year
+  ends.forget_before(next_year - 100)
+  ends.forget_before(now - 100)
+  real = ends.encode(now, 20.0)
+  for bytes in real {
+    expect ends.receive(bytes) fails :too_late(number) and number == now
+  }
+
+  ends = Ends(kind)
+  for bytes in real { expect ends.receive(bytes) == now }
+  expect ends.reading(now).text(2) == "19.87 to 20.02"
+}
+
+type Step = arrives(u64) | forgets_before(u64)
+
+test "whatever numbers arrive, only what I ask to forget is refused or lost" (
+  kind: Kind,
+  steps: List<Step>,
+) {
+  var ends = Ends(kind), first_kept = u64(0), heard = Set<u64>()
+  for step in steps {
+    match step {
+      :arrives(number) if number < first_kept => {
+        expect ends.receive(ends.encode(number, 20.0)[0]) fails :too_late(_)
+      }
+      :arrives(number) => {
+        expect ends.receive(ends.encode(number, 20.0)[0]) == number
+        _ = heard.add(number)
+      }
+      :forgets_before(number) => {
+        ends.forget_before(number)
+        first_kept = max(first_kept, number)
+      }
+    }
+
+    for number in heard {
+      if number >= first_kept {
+        expect ends.reading(number).text(2) == "19.12 to 20.17 (rough)"
+      }
+    }
+  }
+}
