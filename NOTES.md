@@ -26,6 +26,8 @@ None.
     place of a batch.
 16. Every reading that a receiver gives me can be shown, with any count of decimals from 0 to 9.
 17. I can tell from the text alone which of the six kinds a reading is.
+18. A packet's number, however large, never makes my receiver forget or refuse any other batch or
+    scan. Only my asking to forget does that.
 
 ## Other rules
 - The range includes both its ends, and so does every interval.
@@ -37,6 +39,8 @@ None.
 - A number belongs to whichever batch or scan is heard first, and another with that number is refused
   as a conflict. So a sender that restarts its count at 0 is heard under any old number whose packets
   were all lost, unless I've forgotten it. README.md has to give that limit.
+- Forgetting can't be undone. README.md has to give that limit, show a safe way to keep only recent
+  batches or scans, and say that a new receiver is the way to recover.
 - A range is accepted even if its cells are as small as the gaps between floats.
 - A range is refused if a cell of the band that's chosen would be under 2.2e-308. So a few ranges
   under 1e-302 wide are accepted only because their band is held to a quarter, such as 0 to 5e-304

@@ -43,7 +43,7 @@ demo/main.stet is a longer program, with a link that loses, repeats and reorders
 | `receiver.receive(bytes)` | Takes in a packet, and returns its batch's number. It fails with a `Refusal` if the packet is damaged, is for other settings or another stream, conflicts with an earlier one, or is too late. |
 | `receiver.readings(batch)` | Returns a `Reading` for each value: `:fine`, `:rough`, `:missing`, `:below` or `:above` the range, or `:not_a_number`. A reading has `interval()`, and `estimate()` for its middle. |
 | `reading.text(decimals)` | Returns one short line, as "A reading as text" shows. |
-| `receiver.forget_before(batch)` | Frees older batches. After that, their packets are refused and `readings` fails for them. |
+| `receiver.forget_before(batch)` | Frees older batches. After that, their packets are refused and `readings` fails for them. It can't be undone, so see "Keeping only recent batches or scans". |
 | `stream_of(bytes)` | Says which receiver a packet is for, if you give each link its own `stream` in its settings. It takes a scan's packets too. |
 
 - **Send a batch's two packets apart,** in time or by route, so that one burst doesn't take both.
@@ -52,6 +52,7 @@ demo/main.stet is a longer program, with a link that loses, repeats and reorders
   number belongs to whichever batch is heard first. Another with that number is refused as a
   `:conflict`. But if both of the earlier batch's packets were lost, the later one takes its place with
   no warning, so a sender that restarts its count can put new values among your old ones.
+- **Never forget by a packet's number.** One wrong number would shut out all the real packets.
 - **Give a stream a new number when you change its settings.** A receiver with the old settings then
   always refuses the new packets, and doesn't have to rely on a checksum to notice.
 - **Packets aren't authenticated.** A checksum catches accidents, but not forgery. The format is at
@@ -102,7 +103,7 @@ fn main() {
 | `receiver.receive(bytes)` | Takes in a packet, and returns its scan's number, or fails with a `Refusal`. |
 | `receiver.readings(scan)` | Returns a `Reading` for each channel, in the list's order. |
 | `receiver.reading(scan, name)` | Returns one channel's. It fails with `UnknownChannel` if none has that name. |
-| `receiver.forget_before(scan)` | Frees older scans. After that, their packets are refused and asking for them fails. |
+| `receiver.forget_before(scan)` | Frees older scans. After that, their packets are refused and asking for them fails. It can't be undone, so see "Keeping only recent batches or scans". |
 
 - A channel's reading is exactly what a single sensor's link would give, with the same range, budget
   and expected loss. So the advice above, and what follows about budgets and sharpness, apply to it.
@@ -132,6 +133,57 @@ Numbers are little-endian, and each checksum is a CRC-32C. The framing comes to 
 The settings' checksum covers each part in turn: its number of channels (2 bytes), and then for each
 channel, the size of its name (8), its name in UTF-8, its low end (8), the bits in its index (1), its
 band's width (1) and its high end (8). The ends are IEEE 754 doubles, with −0 written as 0.
+
+## Keeping only recent batches or scans
+**Forgetting can't be undone, so the number to forget by mustn't come from a packet.** That includes
+the number that `receive` returns. A receiver can't know that a number is wrong, so it accepts any that
+you haven't forgotten. If a sender's clock is a year fast for one batch, and you forget by that batch's
+number, every real packet is refused as `:too_late` for a year. Forgetting by a lower number afterward
+changes nothing.
+
+Forget by something that no packet can move, such as the receiving machine's own clock. The same lines
+work for a `ScanReceiver`.
+
+```stet
+import plant/oneway { Link, Receiver, Settings }
+
+const boiler = Settings {
+  low: 0.0,
+  high: 150.0,
+  bit_budget: 16,
+  expected_loss: 0.01,
+  batch_size: 1,
+}
+
+// The sender numbers its batches by the time in seconds, and this keeps the last 100 seconds'
+// worth.
+fn receive_recent(edit receiver: Receiver, packet: [u8]) {
+  // The number to forget by comes from this machine's clock, and never from a packet.
+  if u64.of(Clock.now().seconds() - 100) is some(oldest) { receiver.forget_before(oldest) }
+  _ = receiver.receive(packet) catch refusal { Log.line("skipped a packet: {refusal}") }
+}
+
+fn main() {
+  link = Link(boiler)
+  var receiver = Receiver(link)
+
+  // The sender's clock is a year fast for one batch, and the next is still heard.
+  now = u64(Clock.now().seconds())
+  for batch in [now + 365 * 24 * 3600, now] {
+    packets = link.encode(batch, [20.0])
+    for packet in [packets.row, packets.column] { receive_recent(edit receiver, packet) }
+  }
+
+  Console.print(receiver.readings(now)[0].text(2))  // 19.87 to 20.02
+}
+```
+
+- Keep enough to cover the link's delay and the gap between the two clocks. Your own clock has to be
+  right, since one that jumps ahead forgets too much as well.
+- A batch from the future is kept until your clock passes it, and holds on to its number until then.
+- **If you've forgotten too much, a new receiver is the way to recover.** Make it from the same link,
+  as in `receiver = Receiver(link)`. It starts empty, so first read what you need from the old one. The
+  packets that were refused stay lost, unless you saved them.
 
 ## A reading as text
 `reading.text(decimals)` words any reading, of a batch or a scan, for a log or a screen. It takes from
@@ -212,7 +264,7 @@ that return, and say nothing of running out of memory.
 **From `encode` to `readings`** (proved.stet). Encode any batch, and give a new receiver for the same
 link its packets in any order, with any losses and duplicates. Mix in any other bytes, and forget
 any older batches along the way. Then:
-- Each of the batch's own packets is accepted, every time.
+- Each of the batch's own packets is accepted, every time, however large the other packets' numbers.
 - If neither arrived, its readings are missing. Otherwise each has an interval that contains its
   value, or is "not a number" if that was NaN.
 - A value in range is rough if one arrived and fine if both did, and its interval is in the range.
@@ -264,7 +316,7 @@ These proofs count cells. That the interval you're given is no wider than those 
 
 **Scans** (proved_scans.stet, scan_link.stet and scan_receiver.stet). Encode any scan, and give a new
 receiver for the same link its packets, mixed with other bytes and with forgetting as above. Then:
-- Each of the scan's own packets is accepted, every time.
+- Each of the scan's own packets is accepted, every time, however large the other packets' numbers.
 - A channel's reading depends only on its own value, and on which of its own part's two packets
   arrived. It's the very reading that a single sensor's link with that range, budget and loss gives,
   so what's proved above about a reading's interval holds for it.

@@ -214,6 +214,7 @@ pub fn ScanReceiver.reading(self, number: u64, name: Str) -> Reading
 }
 
 // Frees the scans whose numbers are less than this one, and refuses their packets from now on.
+// That can't be undone, so don't take the number from a packet, whose sender may have it wrong.
 pub fn ScanReceiver.forget_before(edit self, number: u64) {
   claim identical(@link, old @link), @first_kept == max(old @first_kept, number)
   claim every kept: u64 {
