@@ -1,0 +1,36 @@
+// What a receiver of either kind says when it fails.
+
+import crc
+import oneway { stream_of }
+import ./ends { Ends, Kind }
+import ../plants { plant, scan_7 }
+
+// Returns the message of a call that has to fail.
+fn message_of<T, E: Shown>(call: fn() -> T fails E) -> Text {
+  _ = call() catch failure { return "{failure}" }
+  panic("the call succeeded")
+}
+
+// Returns the packet with another version, and a checksum that matches.
+fn with_version(packet: [u8], version: u8) -> List<u8> {
+  var changed = copy packet[..packet.size - 4]
+  changed[0] = version
+  changed.put_le32(crc.crc32c(0, changed))
+  changed
+}
+
+test "a version that can't be read is named, and no other is" {
+  link = oneway.ScanLink(plant)
+  var of_scans = oneway.ScanReceiver(link), of_batches = Ends(:batch)
+  packet = link.encode(7, scan_7)[each(0..4)]
+  newer = with_version(packet, 3)
+  expected = "the packet has version 3 of the format, which can't be read here"
+  expect message_of(() => of_scans.receive(newer)) == expected
+  expect message_of(() => of_batches.receive(newer)) == expected
+  expect message_of(() => stream_of(newer)) == expected
+
+  expect message_of(() => of_batches.receive(packet))
+    == "the packet has version 2 of the format, which can't be read here"
+  expect message_of(() => of_scans.receive(of_batches.encode(7, 20.0)[0]))
+    == "the packet's sender has different settings"
+}
