@@ -34,3 +34,25 @@ test "a version that can't be read is named, and no other is" {
   expect message_of(() => of_scans.receive(of_batches.encode(7, 20.0)[0]))
     == "the packet's sender has different settings"
 }
+
+fn numbers_in(message: Str) -> List<u64> {
+  message.split_in(ascii_set(" ,")).filter_map(word => word.to_u64())
+}
+
+// Every reader shares this message, and they take different versions. So the packet's own version
+// is the only one that it can truly name.
+test "whatever refuses a packet for its version names just that version" {
+  var ends = Ends(each(Kind.all))
+  packet = Ends(each(Kind.all)).encode(7, 20.0)[0]
+  for version in 0..=u8.max_value() {
+    bytes = with_version(packet, version)
+    _ = ends.receive(bytes) catch refusal {
+      if refusal is :unknown_version(_) { expect numbers_in("{refusal}") == [u64(version)] }
+    }
+
+    if version is not 1 | 2 {
+      expect ends.receive(bytes) fails :unknown_version(_)
+      expect numbers_in(message_of(() => stream_of(bytes))) == [u64(version)]
+    }
+  }
+}
