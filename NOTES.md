@@ -70,7 +70,9 @@ None.
   scans do. A scan's receiver refuses a single sensor's packet as `:other_settings`, or as
   `:other_stream` if that differs too.
 - Both kinds of receiver fail with the same `Refusal` and `Forgotten`, whose messages are worded for
-  a single sensor. They call a scan a batch, and name only version 1 of the format.
+  a single sensor. They call a scan a batch.
+- A packet that's refused for its version is said to have one that "can't be read here". The message
+  names the packet's own version, and no other.
 
 ### Text
 - A low end is rounded down, and a high end up. The limit in `below` is rounded up, and the one in

@@ -490,7 +490,8 @@ test "when cells are smaller than the gaps between floats, a second packet may s
 
 test "each failure says what went wrong" {
   expect "{Refusal.damaged}" == "the packet is damaged"
-  expect "{Refusal.unknown_version(2)}" == "the packet has version 2 of the format, and not 1"
+  expect "{Refusal.unknown_version(2)}"
+    == "the packet has version 2 of the format, which can't be read here"
   expect "{Refusal.other_stream(7)}" == "the packet belongs to stream 7"
   expect "{Refusal.other_settings}" == "the packet's sender has different settings"
   expect "{Refusal.conflict}".contains("the same batch number")

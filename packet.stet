@@ -44,7 +44,7 @@ pub Refusal is Shown {
     match self {
       :damaged => "the packet is damaged"
       :unknown_version(found) =>
-        "the packet has version {found} of the format, and not {batch_version}"
+        "the packet has version {found} of the format, which can't be read here"
       :other_stream(stream) => "the packet belongs to stream {stream}"
       :other_settings => "the packet's sender has different settings"
       :conflict => "the packet disagrees with an earlier one that had the same batch number"
