@@ -1,7 +1,7 @@
 // What a receiver of either kind says when it fails.
 
 import crc
-import oneway { stream_of }
+import oneway { ScanLink, ScanReceiver, stream_of }
 import ./ends { Ends, Kind }
 import ../plants { plant, scan_7 }
 
@@ -20,8 +20,8 @@ fn with_version(packet: [u8], version: u8) -> List<u8> {
 }
 
 test "a version that can't be read is named, and no other is" {
-  link = oneway.ScanLink(plant)
-  var of_scans = oneway.ScanReceiver(link), of_batches = Ends(:batch)
+  link = ScanLink(plant)
+  var of_scans = ScanReceiver(link), of_batches = Ends(:batch)
   packet = link.encode(7, scan_7)[each(0..4)]
   newer = with_version(packet, 3)
   expected = "the packet has version 3 of the format, which can't be read here"
@@ -55,4 +55,35 @@ test "whatever refuses a packet for its version names just that version" {
       expect numbers_in(message_of(() => stream_of(bytes))) == [u64(version)]
     }
   }
+}
+
+test "a scan that conflicts isn't called a batch" {
+  link = ScanLink(plant)
+  var receiver = ScanReceiver(link)
+  _ = receiver.receive(link.encode(7, scan_7)[0])
+  for bytes in link.encode(7, [20.0, 6.2, 50.02, 310.0]) {
+    expect message_of(() => receiver.receive(bytes))
+      == "the packet disagrees with an earlier one that had the same batch or scan number"
+  }
+}
+
+test "a forgotten scan and a forgotten batch have the same messages" {
+  link = ScanLink(plant)
+  var of_scans = ScanReceiver(link), of_batches = Ends(:batch)
+  of_scans.forget_before(8)
+  of_batches.forget_before(8)
+
+  too_late = "the packet's batch or scan, 7, has been forgotten"
+  for bytes in link.encode(7, scan_7) {
+    expect message_of(() => of_scans.receive(bytes)) == too_late
+  }
+
+  for bytes in of_batches.encode(7, 20.0) {
+    expect message_of(() => of_batches.receive(bytes)) == too_late
+  }
+
+  forgotten = "batch or scan 7 has been forgotten"
+  expect message_of(() => of_scans.readings(7)) == forgotten
+  expect message_of(() => of_scans.reading(7, "flow")) == forgotten
+  expect message_of(() => of_batches.reading(7)) == forgotten
 }

@@ -75,7 +75,9 @@ test "forgetting can't be undone, but a new receiver hears the real packets" {
   ends.forget_before(now - 100)
   real = ends.encode(now, 20.0)
   for bytes in real {
-    expect ends.receive(bytes) fails :too_late(number) and number == now
+    expect ends.receive(bytes) fails refusal
+      and refusal == :too_late(now)
+      and "{refusal}" == "the packet's batch or scan, 1799337600, has been forgotten"
   }
 
   ends = Ends(kind)
