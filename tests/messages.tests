@@ -1,7 +1,7 @@
 // What a receiver of either kind says when it fails.
 
 import crc
-import oneway { ScanLink, ScanReceiver, stream_of }
+import oneway { Forgotten, Refusal, ScanLink, ScanReceiver, stream_of }
 import ./ends { Ends, Kind }
 import ../plants { plant, scan_7 }
 
@@ -86,4 +86,23 @@ test "a forgotten scan and a forgotten batch have the same messages" {
   expect message_of(() => of_scans.readings(7)) == forgotten
   expect message_of(() => of_scans.reading(7, "flow")) == forgotten
   expect message_of(() => of_batches.reading(7)) == forgotten
+}
+
+// Both kinds of receiver give these failures, so a message that names one kind has to name both.
+fn suits_either_kind(message: Str) -> Bool { message.count("batch") == message.count("scan") }
+
+test "every refusal suits either kind of receiver, and has the right number" (refusal: Refusal) {
+  expect suits_either_kind("{refusal}")
+  expect numbers_in("{refusal}") == match refusal {
+    :unknown_version(version) => [u64(version)]
+    :other_stream(stream) => [u64(stream)]
+    :too_late(number) => [number]
+    :damaged | :other_settings | :conflict => []
+  }
+}
+
+test "being forgotten suits either kind of receiver, and has the right number" (
+  forgotten: Forgotten,
+) {
+  expect suits_either_kind("{forgotten}") and numbers_in("{forgotten}") == [forgotten.batch]
 }
