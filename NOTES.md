@@ -28,6 +28,7 @@ None.
 17. I can tell from the text alone which of the six kinds a reading is.
 18. A packet's number, however large, never makes my receiver forget or refuse any other batch or
     scan. Only my asking to forget does that.
+19. A failure's message is true for whichever kind of receiver gave it.
 
 ## Other rules
 - The range includes both its ends, and so does every interval.
@@ -69,8 +70,8 @@ None.
 - A single sensor's receiver refuses a scan's packet as `:unknown_version(2)`, as versions from before
   scans do. A scan's receiver refuses a single sensor's packet as `:other_settings`, or as
   `:other_stream` if that differs too.
-- Both kinds of receiver fail with the same `Refusal` and `Forgotten`, whose messages are worded for
-  a single sensor. They call a scan a batch.
+- Both kinds of receiver fail with the same `Refusal` and `Forgotten`, so their messages say "batch or
+  scan". `Forgotten` has the number in its field `batch`, even for a scan.
 - A packet that's refused for its version is said to have one that "can't be read here". The message
   names the packet's own version, and no other.
 

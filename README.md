@@ -361,4 +361,7 @@ For any scan settings and any bytes:
 - That `parts()` reports the parts that are used.
 - That 10,000 channels are set up in under two seconds. The slowest case, with every budget and no
   loss expected, takes about 0.2 s.
+- That a failure's message suits either kind of receiver, and has the right number or version.
+- That "Keeping only recent batches or scans" has an example that keeps just the last 100 seconds,
+  whatever numbers arrive.
 - Which `Refusal` is given, and that ranges beyond the limits under "Settings" are accepted.

@@ -494,9 +494,9 @@ test "each failure says what went wrong" {
     == "the packet has version 2 of the format, which can't be read here"
   expect "{Refusal.other_stream(7)}" == "the packet belongs to stream 7"
   expect "{Refusal.other_settings}" == "the packet's sender has different settings"
-  expect "{Refusal.conflict}".contains("the same batch number")
-  expect "{Refusal.too_late(5)}" == "the packet's batch, 5, has been forgotten"
-  expect "{Forgotten { batch: 5 }}" == "batch 5 has been forgotten"
+  expect "{Refusal.conflict}".contains("the same batch or scan number")
+  expect "{Refusal.too_late(5)}" == "the packet's batch or scan, 5, has been forgotten"
+  expect "{Forgotten { batch: 5 }}" == "batch or scan 5 has been forgotten"
   expect "{WrongBatchSize { expected: 3, found: 2 }}" == "a batch has 3 readings, but 2 were given"
   expect "{BadSetting.range}".starts_with("low must be less than high")
   expect "{BadSetting.bit_budget}" == "bit_budget must be from 6 to 64"

@@ -30,14 +30,14 @@ const trailer_size = 4
 pub const overhead = header_size + trailer_size
 pub const scan_overhead = overhead + part_number_size
 
-// Why a packet was refused.
+// Why a packet was refused. Both kinds of receiver give these, so each message has to suit both.
 pub type Refusal =
   | damaged  // It was cut short or changed, or no sender could have made it.
   | unknown_version(u8)
   | other_stream(u32)
   | other_settings
-  | conflict       // It disagrees with an earlier packet that had the same batch number.
-  | too_late(u64)  // Its batch, which has this number, has been forgotten.
+  | conflict       // It disagrees with an earlier packet that had the same batch or scan number.
+  | too_late(u64)  // Its batch or scan, which has this number, has been forgotten.
 
 pub Refusal is Shown {
   fn text(self) -> Text {
@@ -47,8 +47,8 @@ pub Refusal is Shown {
         "the packet has version {found} of the format, which can't be read here"
       :other_stream(stream) => "the packet belongs to stream {stream}"
       :other_settings => "the packet's sender has different settings"
-      :conflict => "the packet disagrees with an earlier one that had the same batch number"
-      :too_late(batch) => "the packet's batch, {batch}, has been forgotten"
+      :conflict => "the packet disagrees with an earlier one that had the same batch or scan number"
+      :too_late(number) => "the packet's batch or scan, {number}, has been forgotten"
     }
   }
 }

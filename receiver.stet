@@ -11,11 +11,11 @@ import ./packing { index_at, packed_size, unpack }
 import ./reading { Reading }
 import ./coder { Coders }
 
-// A batch was asked for after the receiver had been told to forget it.
+// A batch or a scan was asked for after its receiver had been told to forget it.
 pub data Forgotten { batch: u64 }
 
 pub Forgotten is Shown {
-  fn text(self) -> Text { "batch {@batch} has been forgotten" }
+  fn text(self) -> Text { "batch or scan {@batch} has been forgotten" }
 }
 
 pub type Receiver {
