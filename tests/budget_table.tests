@@ -1,0 +1,41 @@
+// Checks the table under "What a budget buys" in README.md against the links that it describes.
+
+import oneway { Interval, Link, Receiver, Settings }
+
+const readme: [u8] = embed "../README.md"
+
+data Row { expected_loss: F64, widest_rough: F64 }
+
+fn table_rows() -> List<Row> {
+  text = readme.utf8() else panic("it's text")
+  lines = text.cut_text("| Rough interval, at most |\n|-|-|-|-|\n").1 else panic("it has the table")
+  lines.cut_text("\n\n").0.lines().map(line => {
+    cells = line.split('|').filter_map(cell => cell.trim().trim_suffix("%").to_float())
+    [percent, _, _, widest_rough] = cells else panic("a row has four numbers")
+    Row { expected_loss: percent / 100.0, widest_rough }
+  })
+}
+
+// Returns each value's interval from the row packet alone, and then each one's from the column.
+fn rough_intervals(expected_loss: F64, values: [F64]) -> List<Interval> {
+  link =
+    Link(Settings { low: 0.0, high: 150.0, bit_budget: 16, expected_loss, batch_size: values.size })
+  packets = link.encode(0, values)
+  [packets.row, packets.column].flat_map(bytes => {
+    var receiver = Receiver(link)
+    readings = receiver.readings(receiver.receive(bytes))
+    readings.map(reading => reading.interval() else panic("the values are in range"))
+  })
+}
+
+test "the table's last column allows for the rough intervals of a value of 100" {
+  for (expected_loss, ends) in [
+    (0.0001, "97.98387 to 101.33798"),
+    (0.001, "98.40000 to 100.54286"),
+  ] {
+    Interval { low, high } = rough_intervals(expected_loss, [100.0])[0]
+    expect "{low.to_fixed(5)} to {high.to_fixed(5)}" == ends
+  }
+
+  expect table_rows().map(row => row.widest_rough) == [37.32, 3.36, 2.15, 1.05, 0.60]
+}
