@@ -39,3 +39,12 @@ test "the table's last column allows for the rough intervals of a value of 100" 
 
   expect table_rows().map(row => row.widest_rough) == [37.32, 3.36, 2.15, 1.05, 0.60]
 }
+
+test "each figure in the table's last column is its link's widest rough interval, rounded up" {
+  row = each(table_rows())
+
+  // These are 0.005 apart, and the smallest cell is 0.007 wide, so every cell has one.
+  values = List.filled_by(30_001, i => F64(i) / 200.0)
+  sizes = rough_intervals(row.expected_loss, values).map(ends => ends.high - ends.low)
+  expect sizes.max() is some(widest) and row.widest_rough - 0.01 < widest <= row.widest_rough
+}
