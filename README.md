@@ -213,12 +213,13 @@ of framing. With 16 bits and a range of 0 to 150:
 | Expected loss | Band's width | Fine interval | Rough interval, at most |
 |-|-|-|-|
 | 0 | 101 | 0.007 | 37.32 |
-| 0.01% | 11 | 0.05 | 3.35 |
-| 0.1% | 7 | 0.09 | 2.14 |
+| 0.01% | 11 | 0.05 | 3.36 |
+| 0.1% | 7 | 0.09 | 2.15 |
 | 1% | 4 | 0.15 | 1.05 |
 | 10% | 2 | 0.30 | 0.60 |
 
-Sending an 8-bit value twice would give 0.59, whether one copy arrived or both.
+The last column is rounded up, and the one before it to the nearest. Sending an 8-bit value twice would
+give 0.59, whether one copy arrived or both.
 
 The expected loss is only a guess. However low it is, the band is kept narrow enough that a rough
 interval has at most a quarter of the range's cells.
@@ -346,6 +347,7 @@ For any scan settings and any bytes:
   of every size.
 - That an interval covers just its cells, and that cells are of equal size. So it's only tested that a
   fine interval is narrower than a rough one, and that a rough one is at most a quarter of the range.
+- That no rough interval is wider than the table under "What a budget buys" says, in any cell.
 - That the width is a good one. On small tables, its mean squared error is within 2% of that of the
   best width from 2 up that keeps to a quarter. No width that keeps to a quarter is ruled out.
 - That damage to more than one byte is refused, that different settings have different checksums,
