@@ -1,11 +1,5 @@
-import ./band { Band }
-import ./coder { Coder }
+import ./coder { small_coder }
 import ./scale { Interval }
-
-// It has 13 rows and 44 cells, each of size 1.
-fn small_coder() -> Coder {
-  Coder.of(0.0, 44.0, 4, Band.new(13, 4)) else panic("the range is valid")
-}
 
 // These describe a value in cell 9, and one that was above the range.
 fn described(side: Side) -> Description {

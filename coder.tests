@@ -1,7 +1,7 @@
 import ./scale { Interval }
 
 // It has 13 rows and 44 cells, each of size 1.
-fn small_coder() -> Coder {
+pub fn small_coder() -> Coder {
   Coder.of(0.0, 44.0, 4, Band.new(13, 4)) else panic("the range is valid")
 }
 

@@ -2,16 +2,10 @@ import codec
 import crc
 import random
 import ./band { Place }
-
-const boiler = Settings {
-  low: 0.0,
-  high: 150.0,
-  bit_budget: 16,
-  expected_loss: 0.01,
-  batch_size: 4,
+import ./tests/support/ends { Side }
+import ./tests/support/fixtures {
+  AnyBudget, Budget, Percent, batches_of_four, ranges, sensor, temperatures,
 }
-
-const temperatures = [81.3, 0.0, 150.0, 42.42]
 
 fn receiver_of(link: Link, packets: [List<u8>]) -> Receiver {
   var receiver = Receiver(link)
@@ -22,7 +16,7 @@ fn receiver_of(link: Link, packets: [List<u8>]) -> Receiver {
 fn interval_of(reading: Reading) -> Interval { reading.interval() else panic("it has no interval") }
 
 test "a reading is missing, then rough, then fine" {
-  link = Link(boiler)
+  link = Link(batches_of_four)
   packets = link.encode(9, temperatures)
   var receiver = Receiver(link)
   expect receiver.readings(9) == [:missing, :missing, :missing, :missing]
@@ -65,7 +59,7 @@ test "at every budget, intervals contain their values and are as narrow as promi
 }
 
 test "any float at all is reported truly" (value: F64) {
-  link = Link(Settings { ..boiler, batch_size: 1 })
+  link = Link(sensor)
   packets = link.encode(0, [value])
   arrivals: List<List<List<u8>>> = [[packets.row], [packets.column], [packets.row, packets.column]]
   for arrived in arrivals {
@@ -75,7 +69,7 @@ test "any float at all is reported truly" (value: F64) {
 }
 
 test "a batch is accepted however far it is from those that were forgotten" {
-  link = Link(boiler)
+  link = Link(batches_of_four)
   first_kept = each(u64(0), 5, 1_799_000_000_000)
   var receiver = Receiver(link)
   receiver.forget_before(first_kept)
@@ -88,17 +82,17 @@ test "a batch is accepted however far it is from those that were forgotten" {
 }
 
 test "a packet for another receiver is refused" {
-  var receiver = Receiver(Link(boiler))
-  stray = Link(Settings { ..boiler, stream: 3 }).encode(0, temperatures).row
+  var receiver = Receiver(Link(batches_of_four))
+  stray = Link(Settings { ..batches_of_four, stream: 3 }).encode(0, temperatures).row
   expect receiver.receive(stray) fails :other_stream(3)
   expect stream_of(stray) == 3
 
   other = each(
-    Settings { ..boiler, low: 1.0 },
-    Settings { ..boiler, high: 151.0 },
-    Settings { ..boiler, bit_budget: 18 },
-    Settings { ..boiler, expected_loss: 0.3 },
-    Settings { ..boiler, batch_size: 3 },
+    Settings { ..batches_of_four, low: 1.0 },
+    Settings { ..batches_of_four, high: 151.0 },
+    Settings { ..batches_of_four, bit_budget: 18 },
+    Settings { ..batches_of_four, expected_loss: 0.3 },
+    Settings { ..batches_of_four, batch_size: 3 },
   )
 
   expect receiver.receive(
@@ -111,7 +105,7 @@ test "a packet is refused if its range differs, even if only in a sign" {
   limits = [-150.0, -40.0, -0.25, 0.0, 0.25, 40.0, 150.0]
   var links = List<Link>()
   for i, high in limits {
-    for low in limits[..i] { links.push(Link(Settings { ..boiler, low, high })) }
+    for low in limits[..i] { links.push(Link(Settings { ..batches_of_four, low, high })) }
   }
 
   for i, sender in links {
@@ -124,34 +118,35 @@ test "a packet is refused if its range differs, even if only in a sign" {
 }
 
 test "ends whose settings differ work together if they come to the same table" {
-  packets =
-    Link(Settings { ..boiler, bit_budget: 17, expected_loss: 0.008 }).encode(0, temperatures)
-  receiver = receiver_of(Link(boiler), [packets.row, packets.column])
+  packets = Link(Settings { ..batches_of_four, bit_budget: 17, expected_loss: 0.008 })
+    .encode(0, temperatures)
+  receiver = receiver_of(Link(batches_of_four), [packets.row, packets.column])
   expect receiver.readings(0)[0] is :fine(fine) and fine.has(81.3)
 }
 
 test "a stream that differs in any one bit is another stream" {
   ours = each(u32(0), 0x1234_5678, u32.max_value())
-  var receiver = Receiver(Link(Settings { ..boiler, stream: ours }))
+  var receiver = Receiver(Link(Settings { ..batches_of_four, stream: ours }))
   for bit in 0..32 {
     theirs = ours ^ (u32(1) << bit)
-    stray = Link(Settings { ..boiler, stream: theirs }).encode(0, temperatures).row
+    stray = Link(Settings { ..batches_of_four, stream: theirs }).encode(0, temperatures).row
     expect stream_of(stray) == theirs
     expect receiver.receive(stray) fails :other_stream(found) and found == theirs
   }
 
-  expect receiver.receive(Link(Settings { ..boiler, stream: ours }).encode(0, temperatures).row)
-    == 0
+  expect receiver.receive(
+    Link(Settings { ..batches_of_four, stream: ours }).encode(0, temperatures).row
+  ) == 0
 }
 
 test "a damaged packet isn't taken for some other stream's" {
-  var bytes = Link(boiler).encode(0, temperatures).row
+  var bytes = Link(batches_of_four).encode(0, temperatures).row
   bytes[each(0..bytes.size)] ^= 1
   expect stream_of(bytes) fails :damaged
 }
 
 test "halves of two batches with one number aren't combined" {
-  link = Link(boiler)
+  link = Link(batches_of_four)
   var receiver = receiver_of(link, [link.encode(0, temperatures).row])
   before = receiver.readings(0)
 
@@ -162,7 +157,7 @@ test "halves of two batches with one number aren't combined" {
 }
 
 test "two long batches with one number are told apart, wherever their one difference is" {
-  link = Link(Settings { ..boiler, batch_size: 300 })
+  link = Link(Settings { ..sensor, batch_size: 300 })
   var values = List.filled(300, 81.3)
   first = link.encode(0, values)
 
@@ -184,7 +179,7 @@ test "two long batches with one number are told apart, wherever their one differ
 }
 
 test "a payload of the wrong size is refused, even with a good checksum" {
-  link = Link(boiler)
+  link = Link(batches_of_four)
   var forged = copy link.encode(0, temperatures).row[..22]
   forged.grow_by(each(0, 3, 5), 0)
   forged.put_le32(crc.crc32c(0, forged))
@@ -193,37 +188,36 @@ test "a payload of the wrong size is refused, even with a good checksum" {
 }
 
 type BatchNumber = u64 where it <= 2
-type Half = row | column
 
 type Event =
-  | arrives(BatchNumber, Half)
-  | arrives_damaged(BatchNumber, Half, u8)
+  | arrives(BatchNumber, Side)
+  | arrives_damaged(BatchNumber, Side, u8)
   | forget_before(BatchNumber)
 
 fn values_of(batch: u64) -> List<F64> { temperatures.map(value => value / F64(batch + 1)) }
 
-fn packet_of(link: Link, batch: u64, half: Half) -> List<u8> {
+fn packet_of(link: Link, batch: u64, side: Side) -> List<u8> {
   packets = link.encode(batch, values_of(batch))
-  if half == :row { packets.row } else { packets.column }
+  if side == :row { packets.row } else { packets.column }
 }
 
 test "readings depend only on which packets have arrived, and never get wider" (
   events: List<Event>,
 ) {
-  link = Link(boiler)
-  var receiver = Receiver(link), arrived = Set<(u64, Half)>(), first_kept = u64(0)
+  link = Link(batches_of_four)
+  var receiver = Receiver(link), arrived = Set<(u64, Side)>(), first_kept = u64(0)
   for event in events {
     before = copy receiver
     match event {
-      :arrives(batch, half) if batch < first_kept => {
-        expect receiver.receive(packet_of(link, batch, half)) fails :too_late(_)
+      :arrives(batch, side) if batch < first_kept => {
+        expect receiver.receive(packet_of(link, batch, side)) fails :too_late(_)
       }
-      :arrives(batch, half) => {
-        expect receiver.receive(packet_of(link, batch, half)) == batch
-        _ = arrived.add((batch, half))
+      :arrives(batch, side) => {
+        expect receiver.receive(packet_of(link, batch, side)) == batch
+        _ = arrived.add((batch, side))
       }
-      :arrives_damaged(batch, half, bit) => {
-        var bytes = packet_of(link, batch, half)
+      :arrives_damaged(batch, side, bit) => {
+        var bytes = packet_of(link, batch, side)
         bytes[Int(bit) / 8 % bytes.size] ^= u8(1) << (bit % 8)
         expect receiver.receive(bytes) fails :damaged
       }
@@ -234,14 +228,14 @@ test "readings depend only on which packets have arrived, and never get wider" (
     }
 
     for batch in first_kept..=2 {
-      halves = Half.all.filter(half => arrived.has((batch, half)))
-      once_each = receiver_of(link, halves.map(half => packet_of(link, batch, half)))
+      sides = Side.all.filter(side => arrived.has((batch, side)))
+      once_each = receiver_of(link, sides.map(side => packet_of(link, batch, side)))
       expect receiver.readings(batch) == once_each.readings(batch)
       for i, reading in receiver.readings(batch) {
         expect match reading {
-          :missing => halves.size == 0
-          :rough(interval) => halves.size == 1 and interval.has(values_of(batch)[i])
-          :fine(interval) => halves.size == 2 and interval.has(values_of(batch)[i])
+          :missing => sides.size == 0
+          :rough(interval) => sides.size == 1 and interval.has(values_of(batch)[i])
+          :fine(interval) => sides.size == 2 and interval.has(values_of(batch)[i])
           :below(_) | :above(_) | :not_a_number => false
         }
 
@@ -253,11 +247,7 @@ test "readings depend only on which packets have arrived, and never get wider" (
   }
 }
 
-type Budget = Int where 6 <= it <= 64
-type Percent = Int where 0 <= it <= 100
 type SmallBatchSize = Int where 1 <= it <= 40
-
-const ranges = [(0.0, 150.0), (-273.15, -0.1), (1e308, 1.7e308), (0.0, 1e-290), (1e15, 1e15 + 1.0)]
 
 // About half are inside the range.
 fn mixed_values(settings: Settings, edit rng: random.Rng) -> List<F64> {
@@ -357,14 +347,12 @@ test "a fine interval is narrower than a rough one, and a rough one is narrower 
   }
 }
 
-type AnyBudget = Int where -1 <= it <= 66
-
 test "whatever settings are accepted, each packet narrows a reading" (
   bit_budget: AnyBudget,
   loss: Percent,
   place: Percent,
 ) {
-  settings = Settings { ..boiler, bit_budget, expected_loss: F64(loss) / 100.0, batch_size: 1 }
+  settings = Settings { ..sensor, bit_budget, expected_loss: F64(loss) / 100.0 }
   link = Link(settings) catch :bit_budget {
     expect not (6 <= bit_budget <= 64)
     return
@@ -385,7 +373,7 @@ test "however little loss is expected, one packet leaves at most a quarter of th
 ) {
   expected_loss = F64(loss) / 100.0 * 0.5.powi(halvings)
   values = List.filled_by(601, i => F64(i) / 4.0)
-  link = Link(Settings { ..boiler, bit_budget, expected_loss, batch_size: values.size })
+  link = Link(Settings { ..sensor, bit_budget, expected_loss, batch_size: values.size })
   (by_row, by_column, _) = each_way(link, values)
   for i, value in values {
     for rough in [by_row[i], by_column[i]] {
@@ -398,8 +386,8 @@ test "however little loss is expected, one packet leaves at most a quarter of th
 test "at every budget, an expected loss of 1% or more gives a narrow band" {
   bit_budget = each(6..=64)
   for percent in 1..=100 {
-    width =
-      Link(Settings { ..boiler, bit_budget, expected_loss: F64(percent) / 100.0 }).band_width()
+    width = Link(Settings { ..batches_of_four, bit_budget, expected_loss: F64(percent) / 100.0 })
+      .band_width()
     expect 2 <= width <= 4
   }
 }
@@ -409,7 +397,7 @@ test "intervals still narrow when a cell is only 1e-14 of the range's larger end
   low = each(1.0, -1.9, 1e15, 1e308)
   high = low + low.abs() * 1.01e-11
   values = List.filled_by(1002, i => low + (high - low) / 1004.0 * (F64(i) + 1.5))
-  link = Link(Settings { ..boiler, low, high, batch_size: values.size })
+  link = Link(Settings { ..sensor, low, high, batch_size: values.size })
   (by_row, by_column, by_both) = each_way(link, values)
   for i, fine in by_both {
     expect 0.0 < size_of(fine) < size_of(by_row[i]) < high - low
@@ -418,12 +406,12 @@ test "intervals still narrow when a cell is only 1e-14 of the range's larger end
 }
 
 test "a budget that has room for only one cell is refused" {
-  expect Link(Settings { ..boiler, bit_budget: each(4, 5) }) fails :bit_budget
+  expect Link(Settings { ..batches_of_four, bit_budget: each(4, 5) }) fails :bit_budget
 }
 
 test "the second packet sharpens a reading even when most are expected to be lost" {
   (bit_budget, expected_loss) = each((6, 0.43), (8, 0.73), (16, 0.98), (16, 1.0))
-  link = Link(Settings { ..boiler, bit_budget, expected_loss, batch_size: 1 })
+  link = Link(Settings { ..sensor, bit_budget, expected_loss })
   (by_row, by_column, by_both) = each_way(link, [81.3])
   expect size_of(by_both[0]) < 0.6 * min(size_of(by_row[0]), size_of(by_column[0]))
 }
@@ -434,7 +422,7 @@ fn ends_of(readings: [Reading]) -> Text {
 }
 
 test "when no loss is expected, one packet alone is still useful" {
-  link = Link(Settings { ..boiler, expected_loss: 0.0, batch_size: 1 })
+  link = Link(Settings { ..sensor, expected_loss: 0.0 })
   (by_row, by_column, by_both) = each_way(link, [100.0])
   expect ends_of(by_row) == "75.3695 to 112.6884"
   expect ends_of(by_column) == "87.5579 to 124.1452"
@@ -443,7 +431,7 @@ test "when no loss is expected, one packet alone is still useful" {
 }
 
 test "with the smallest budget, one packet alone leaves exactly a quarter of the range" {
-  link = Link(Settings { ..boiler, bit_budget: 6, expected_loss: each(0.001, 0.01), batch_size: 1 })
+  link = Link(Settings { ..sensor, bit_budget: 6, expected_loss: each(0.001, 0.01) })
   (by_row, by_column, by_both) = each_way(link, [81.3])
   expect ends_of(by_row) == "75.0000 to 112.5000"
   expect ends_of(by_column) == "56.2500 to 93.7500"
@@ -452,7 +440,7 @@ test "with the smallest budget, one packet alone leaves exactly a quarter of the
 }
 
 test "with 8 bits and little loss expected, one packet alone is still useful" {
-  link = Link(Settings { ..boiler, bit_budget: 8, expected_loss: 0.001, batch_size: 1 })
+  link = Link(Settings { ..sensor, bit_budget: 8, expected_loss: 0.001 })
   (by_row, by_column, by_both) = each_way(link, [81.3])
   expect ends_of(by_row) == "68.1818 to 103.6364"
   expect ends_of(by_column) == "60.0000 to 84.5455"
@@ -461,29 +449,29 @@ test "with 8 bits and little loss expected, one packet alone is still useful" {
 }
 
 test "with 10 bits and no loss expected, the band stops at the last width that keeps to a quarter" {
-  expect Link(Settings { ..boiler, bit_budget: 10, expected_loss: 0.0 }).band_width() == 12
+  expect Link(Settings { ..batches_of_four, bit_budget: 10, expected_loss: 0.0 }).band_width() == 12
 }
 
 test "a link that always kept to a quarter has the width and the bytes that it had" {
   for (bit_budget, expected_loss, width) in [(8, 0.01, 3), (16, 0.000001, 37), (20, 0.0, 255)] {
-    expect Link(Settings { ..boiler, bit_budget, expected_loss }).band_width() == width
+    expect Link(Settings { ..batches_of_four, bit_budget, expected_loss }).band_width() == width
   }
 
-  row = Link(Settings { ..boiler, batch_size: 3 }).encode(0, [81.3, 81.9, 82.4]).row
+  row = Link(Settings { ..batches_of_four, batch_size: 3 }).encode(0, [81.3, 81.9, 82.4]).row
   expect codec.hex(row) == "0100000000004a367458000000000000000067cb672b898a8aa29aaa35"
 }
 
 test "a packet from an older sender whose band is too wide is refused" {
   bytes =
     codec.from_hex("010000000000801a1cd70000000000000000200b6f7699717f310d") else panic("it's hex")
-  var receiver = Receiver(Link(Settings { ..boiler, expected_loss: 0.0, batch_size: 1 }))
+  var receiver = Receiver(Link(Settings { ..sensor, expected_loss: 0.0 }))
   expect receiver.receive(bytes) fails :other_settings
   expect receiver.readings(0) == [:missing]
 }
 
 // This is an exception that README.md lists.
 test "when cells are smaller than the gaps between floats, a second packet may sharpen nothing" {
-  link = Link(Settings { ..boiler, low: 1e15, high: 1e15 + 1.0, batch_size: 1 })
+  link = Link(Settings { ..sensor, low: 1e15, high: 1e15 + 1.0 })
   (by_row, _, by_both) = each_way(link, [1e15 + 0.5])
   expect interval_of(by_row[0]) == interval_of(by_both[0])
 }

@@ -1,4 +1,4 @@
-import ./plants { plant, scan_7 }
+import ./tests/support/fixtures { plant, scan_7 }
 
 // The laws about a whole receiver would be empty if no real history were fair.
 test "a batch gets through among damaged packets, strays and other batches" {

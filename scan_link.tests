@@ -1,6 +1,6 @@
 import codec
 import ./link { Link, Settings }
-import ./plants { boiler, boilers, plant, plant_with, scan_7 }
+import ./tests/support/fixtures { AnyBudget, boiler, boilers, plant, plant_with, scan_7 }
 
 test "the plant is one part if that fits, and otherwise two" {
   expect ScanLink(ScanSettings { ..plant, packet_limit: each(33, 1400, Int.max_value()) }).parts()
@@ -49,8 +49,6 @@ test "the first channel that's wrong is the one reported, whatever is wrong with
   settings.channels[0].high = 0.0
   expect ScanLink(settings) fails :range(0)
 }
-
-type AnyBudget = Int where -1 <= it <= 66
 
 test "a channel's range and budget are accepted just when a single sensor's are" (
   low: F64,

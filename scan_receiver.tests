@@ -1,7 +1,7 @@
 import ./link { Link, Settings }
 import ./oneway { stream_of }
 import ./packet { Header }
-import ./plants { boiler, boilers, plant, plant_with, scan_7 }
+import ./tests/support/fixtures { boiler, boilers, plant, plant_with, scan_7, sensor }
 import ./receiver { Receiver }
 import ./scan_link { Channel, ScanSettings }
 
@@ -172,15 +172,7 @@ test "a packet that no sender could make is refused, and doesn't take its scan's
 }
 
 test "each kind of receiver refuses the other's packets, and both kinds have a stream" {
-  single = Link(Settings {
-    low: 0.0,
-    high: 150.0,
-    bit_budget: 16,
-    expected_loss: 0.01,
-    batch_size: 1,
-    stream: 5,
-  })
-
+  single = Link(Settings { ..sensor, stream: 5 })
   settings = ScanSettings { ..plant, channels: [boiler], stream: 5 }
   var of_batches = Receiver(single), of_scans = receiver_of(settings, [])
   for bytes in ScanLink(settings).encode(7, [81.3]) {

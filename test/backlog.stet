@@ -1,6 +1,7 @@
 // Checks that no call on a receiver slows down as it keeps more batches, or more scans.
 
-import oneway { Channel, Link, Reading, Receiver, ScanLink, ScanReceiver, ScanSettings, Settings }
+import /tests/support/ends { Ends }
+import /tests/support/fixtures { boiler }
 
 const small_backlog = 2000
 const large_backlog = 1_000_000
@@ -26,45 +27,22 @@ type Call =
   | forget_none
   | forget_one
 
-// Both ends of either kind of link, with one value in each batch or scan.
-type Ends = batches(Link, Receiver) | scans(ScanLink, ScanReceiver)
-
-type Half = row | column
-
-fn Ends.send(edit self, number: u64, half: Half) {
-  match edit self {
-    :batches(link, receiver) => {
-      packets = link.encode(number, [1.0])
-      _ = receiver.receive(if half == :row { packets.row } else { packets.column })
-    }
-    :scans(link, receiver) => _ = receiver.receive(link.encode(number, [1.0])[Int(half)])
-  }
-}
-
-fn Ends.readings(self, number: u64) -> List<Reading> {
-  match self {
-    :batches(_, receiver) => receiver.readings(number)
-    :scans(_, receiver) => receiver.readings(number) + [receiver.reading(number, "level")]
-  }
-}
-
-fn Ends.forget_before(edit self, number: u64) {
-  match edit self {
-    :batches(_, receiver) => receiver.forget_before(number)
-    :scans(_, receiver) => receiver.forget_before(number)
-  }
+// A scan's reading is asked for by name too, so that both calls are timed.
+fn is_missing(ends: Ends, number: u64) -> Bool {
+  ends.reading(number) is :missing
+    or (ends is :scans(_, receiver) and receiver.reading(number, boiler.name) is :missing)
 }
 
 // Makes the nth call of one kind.
 fn perform(call: Call, n: u64, edit ends: Ends, backlog: u64) {
   middle = oldest + backlog - rounds * calls_per_round + 2 * n
   match call {
-    :receive_newest => ends.send(oldest + 2 * backlog + n, :row)
-    :receive_oldest => ends.send(oldest - 1 - n, :row)
-    :receive_between => ends.send(middle + 1, :row)
-    :receive_second_half => ends.send(middle, :column)
-    :receive_duplicate => ends.send(middle, :row)
-    :get_readings => if ends.readings(middle).has(:missing) { panic("a batch was lost") }
+    :receive_newest => ends.send(oldest + 2 * backlog + n, 1.0, :row)
+    :receive_oldest => ends.send(oldest - 1 - n, 1.0, :row)
+    :receive_between => ends.send(middle + 1, 1.0, :row)
+    :receive_second_half => ends.send(middle, 1.0, :column)
+    :receive_duplicate => ends.send(middle, 1.0, :row)
+    :get_readings => if is_missing(ends, middle) { panic("a batch was lost") }
     :forget_none => ends.forget_before(n)
     :forget_one => ends.forget_before(oldest + 2 * n + 1)
   }
@@ -73,7 +51,7 @@ fn perform(call: Call, n: u64, edit ends: Ends, backlog: u64) {
 // Returns the time of the quickest round, since other programs can only make a round slower.
 fn time_of(call: Call, empty: Ends, backlog: u64) -> Duration {
   var ends = copy empty, quickest = 1h
-  for i in 0..backlog { ends.send(oldest + 2 * i, :row) }
+  for i in 0..backlog { ends.send(oldest + 2 * i, 1.0, :row) }
   for round in 0..u64(rounds) {
     start = Clock.monotonic()
     for i in 0..u64(calls_per_round) {
@@ -101,10 +79,7 @@ fn keeps_up(kind: Str, empty: Ends) -> Bool {
 }
 
 fn main() -> u8 {
-  link = Link(Settings { low: 0.0, high: 9.0, bit_budget: 16, expected_loss: 0.01, batch_size: 1 })
-  level = Channel { name: "level", low: 0.0, high: 9.0, bit_budget: 16 }
-  scan_link = ScanLink(ScanSettings { channels: [level], expected_loss: 0.01, packet_limit: 32 })
-  batches_keep_up = keeps_up("batches", :batches(link, Receiver(link)))
-  scans_keep_up = keeps_up("scans", :scans(scan_link, ScanReceiver(scan_link)))
+  batches_keep_up = keeps_up("batches", Ends(:batch))
+  scans_keep_up = keeps_up("scans", Ends(:scan))
   if batches_keep_up and scans_keep_up { 0 } else { 1 }
 }

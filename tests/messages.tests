@@ -2,8 +2,8 @@
 
 import crc
 import oneway { Forgotten, Refusal, ScanLink, ScanReceiver, stream_of }
-import ./ends { Ends, Kind }
-import ../plants { plant, scan_7 }
+import ./support/ends { Ends, Kind }
+import ./support/fixtures { plant, scan_7 }
 
 // Returns the message of a call that has to fail.
 fn message_of<T, E: Shown>(call: fn() -> T fails E) -> Text {

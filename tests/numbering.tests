@@ -1,6 +1,6 @@
 // What a receiver of either kind does with the numbers of batches and scans.
 
-import ./ends { Ends, Kind }
+import ./support/ends { Ends, Kind, Side }
 
 test "a restarted sender is heard under just the numbers that were never heard before" {
   var ends = Ends(each(Kind.all))
@@ -20,7 +20,6 @@ test "a restarted sender is heard under just the numbers that were never heard b
 const numbers: List<u64> = [0, 1, 2, 1_799_337_600, 1_830_873_600, u64.max_value()]
 
 type Slot = Int where 0 <= it < 6
-type Half = row | column
 
 // The sender restarts twice, and each of its runs has a value of its own.
 table Run | value: F64 {
@@ -29,27 +28,27 @@ table Run | value: F64 {
   third   | 20.1
 }
 
-data Arrival { slot: Slot, run: Run, half: Half }
+data Arrival { slot: Slot, run: Run, side: Side }
 
 test "a number belongs to whichever is heard first" (kind: Kind, arrivals: List<Arrival>) {
-  var ends = Ends(kind), owners = Map<u64, Run>(), heard = Set<(u64, Half)>()
+  var ends = Ends(kind), owners = Map<u64, Run>(), heard = Set<(u64, Side)>()
   for arrival in arrivals {
     number = numbers[arrival.slot]
-    bytes = ends.encode(number, arrival.run.value)[Int(arrival.half)]
+    bytes = ends.encode(number, arrival.run.value)[Int(arrival.side)]
     if owners.get_or_insert(number, arrival.run) == arrival.run {
       expect ends.receive(bytes) == number
-      _ = heard.add((number, arrival.half))
+      _ = heard.add((number, arrival.side))
     } else {
       expect ends.receive(bytes) fails :conflict
     }
   }
 
   for number in numbers {
-    halves = Half.all.count(half => heard.has((number, half)))
+    sides = Side.all.count(side => heard.has((number, side)))
     expect match (ends.reading(number), owners.get(number)) {
       (:missing, none) => true
-      (:rough(interval), some(owner)) => halves == 1 and interval.has(owner.value)
-      (:fine(interval), some(owner)) => halves == 2 and interval.has(owner.value)
+      (:rough(interval), some(owner)) => sides == 1 and interval.has(owner.value)
+      (:fine(interval), some(owner)) => sides == 2 and interval.has(owner.value)
       else => false
     }
   }

@@ -2,6 +2,7 @@
 
 import oneway { Channel, Link, Reading, Receiver, ScanLink, ScanReceiver, ScanSettings, Settings }
 import random
+import ./support/fixtures { ranges }
 
 type ChannelCount = Int where 1 <= it <= 12
 type SmallLimit = Int where 32 <= it <= 40
@@ -12,7 +13,6 @@ data Choice { scan: ScanNumber, is_rival: Bool, packet: u8 }
 
 type Event = arrives(Choice) | arrives_damaged(Choice, u16) | forget_before(ScanNumber)
 
-const ranges = [(0.0, 150.0), (-273.15, -0.1), (1e308, 1.7e308), (0.0, 1e-290), (1e15, 1e15 + 1.0)]
 const losses = [0.0001, 0.01, 0.3, 1.0]
 
 fn random_channel(name: Str, edit rng: random.Rng) -> Channel {

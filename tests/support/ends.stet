@@ -1,22 +1,25 @@
-// Lets a test run on either kind of link, with one value in each batch or scan.
+// Lets a test run on either kind of link, with one value in each batch or scan. It isn't a
+// .tests file, since the scripts in test/ couldn't import that.
 
-import oneway { Channel, Link, Reading, Receiver, ScanLink, ScanReceiver, ScanSettings, Settings }
+import oneway { Link, Reading, Receiver, ScanLink, ScanReceiver, ScanSettings }
+import ./fixtures { boiler, plant, sensor }
 
 pub type Kind = batch | scan
+
+// One of the two packets. The package has a type for this too, but it isn't public.
+pub type Side = row | column
 
 // A sender and its receiver.
 pub type Ends = batches(Link, Receiver) | scans(ScanLink, ScanReceiver)
 
 pub fn Ends.new(kind: Kind) -> Ends {
-  (low, high, bit_budget, expected_loss) = (0.0, 150.0, 16, 0.01)
   match kind {
     :batch => {
-      link = Link(Settings { low, high, bit_budget, expected_loss, batch_size: 1 })
+      link = Link(sensor)
       :batches(link, Receiver(link))
     }
     :scan => {
-      boiler = Channel { name: "boiler", low, high, bit_budget }
-      link = ScanLink(ScanSettings { channels: [boiler], expected_loss, packet_limit: 32 })
+      link = ScanLink(ScanSettings { ..plant, channels: [boiler] })
       :scans(link, ScanReceiver(link))
     }
   }
@@ -38,6 +41,11 @@ pub fn Ends.receive(edit self, bytes: [u8]) -> u64 {
     :batches(_, receiver) => receiver.receive(bytes)
     :scans(_, receiver) => receiver.receive(bytes)
   }
+}
+
+// Gives the receiver one of a value's two packets.
+pub fn Ends.send(edit self, number: u64, value: F64, side: Side) {
+  _ = @receive(@encode(number, value)[Int(side)])
 }
 
 pub fn Ends.reading(self, number: u64) -> Reading {

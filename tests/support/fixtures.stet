@@ -1,7 +1,19 @@
-// The plants that the tests of scans share.
+// The settings and values that tests share. It isn't a .tests file, since ends.stet imports it.
 
-import ./scan_link { Channel, ScanSettings }
+import oneway { Channel, ScanSettings, Settings }
 
+pub const sensor = Settings {
+  low: 0.0,
+  high: 150.0,
+  bit_budget: 16,
+  expected_loss: 0.01,
+  batch_size: 1,
+}
+
+pub const batches_of_four = Settings { ..sensor, batch_size: 4 }
+pub const temperatures = [81.3, 0.0, 150.0, 42.42]
+
+// It has the sensor's range and budget.
 pub const boiler = Channel { name: "boiler", low: 0.0, high: 150.0, bit_budget: 16 }
 
 // With this limit, flow is in a part of its own.
@@ -28,3 +40,17 @@ pub fn boilers(count: Size, packet_limit: Int) -> ScanSettings {
   channels = List.filled_by(count, i => Channel { ..boiler, name: "boiler {i}" })
   ScanSettings { ..plant, channels, packet_limit }
 }
+
+// Ordinary ranges and extreme ones.
+pub const ranges = [
+  (0.0, 150.0),
+  (-273.15, -0.1),
+  (1e308, 1.7e308),
+  (0.0, 1e-290),
+  (1e15, 1e15 + 1.0),
+]
+
+// These are for a test's generated parameters.
+pub type Budget = Int where 6 <= it <= 64
+pub type AnyBudget = Int where -1 <= it <= 66
+pub type Percent = Int where 0 <= it <= 100
