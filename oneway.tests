@@ -3,17 +3,10 @@ import crc
 import random
 import ./band { Place }
 import ./tests/support/ends { Side }
+import ./tests/support/helpers { each_way, flipped, interval_of, packet_on, receiver_of, size_of }
 import ./tests/support/fixtures {
   AnyBudget, Budget, Percent, batches_of_four, ranges, sensor, temperatures,
 }
-
-fn receiver_of(link: Link, packets: [List<u8>]) -> Receiver {
-  var receiver = Receiver(link)
-  for bytes in packets { _ = receiver.receive(bytes) }
-  receiver
-}
-
-fn interval_of(reading: Reading) -> Interval { reading.interval() else panic("it has no interval") }
 
 test "a reading is missing, then rough, then fine" {
   link = Link(batches_of_four)
@@ -197,8 +190,7 @@ type Event =
 fn values_of(batch: u64) -> List<F64> { temperatures.map(value => value / F64(batch + 1)) }
 
 fn packet_of(link: Link, batch: u64, side: Side) -> List<u8> {
-  packets = link.encode(batch, values_of(batch))
-  if side == :row { packets.row } else { packets.column }
+  packet_on(side, link.encode(batch, values_of(batch)))
 }
 
 test "readings depend only on which packets have arrived, and never get wider" (
@@ -217,9 +209,7 @@ test "readings depend only on which packets have arrived, and never get wider" (
         _ = arrived.add((batch, side))
       }
       :arrives_damaged(batch, side, bit) => {
-        var bytes = packet_of(link, batch, side)
-        bytes[Int(bit) / 8 % bytes.size] ^= u8(1) << (bit % 8)
-        expect receiver.receive(bytes) fails :damaged
+        expect receiver.receive(flipped(packet_of(link, batch, side), bit)) fails :damaged
       }
       :forget_before(batch) => {
         receiver.forget_before(batch)
@@ -318,27 +308,15 @@ test "with any settings, batch numbers and values, order and duplicates make no 
   }
 }
 
-fn size_of(reading: Reading) -> F64 { interval_of(reading).high - interval_of(reading).low }
-
-// The readings from the row packet, from the column packet, and from both.
-fn each_way(link: Link, values: [F64]) -> (List<Reading>, List<Reading>, List<Reading>) {
-  Packets { row, column } = link.encode(0, values)
-  (
-    receiver_of(link, [row]).readings(0),
-    receiver_of(link, [column]).readings(0),
-    receiver_of(link, [row, column]).readings(0),
-  )
-}
-
 test "a fine interval is narrower than a rough one, and a rough one is narrower than the range" {
   (low, high) = each((0.0, 150.0), (-273.15, -0.1), (1e308, 1.7e308), (0.0, 1e-290))
   expected_loss = each(0.0, 0.00001, 0.001, 0.01, 0.1, 0.4, 0.75, 1.0)
   values = List.filled_by(200, i => low + (high - low) / 199.0 * F64(i)).map(v => min(v, high))
   for bit_budget in [6, 7, 8, 10, 12, 16, 17, 24, 32, 48, 64] {
     link = Link(Settings { low, high, bit_budget, expected_loss, batch_size: values.size })
-    (by_row, by_column, by_both) = each_way(link, values)
-    for i, fine in by_both {
-      rough_sizes = [size_of(by_row[i]), size_of(by_column[i])]
+    ways = each_way(link, values)
+    for i, fine in ways.both {
+      rough_sizes = [size_of(ways.row[i]), size_of(ways.column[i])]
       sharpened = rough_sizes.count(size => size > 1.5 * size_of(fine))
       is_at_end = interval_of(fine).low == low or interval_of(fine).high == high
       expect size_of(fine) > 0.0 and rough_sizes.all(size => size < high - low)
@@ -358,10 +336,10 @@ test "whatever settings are accepted, each packet narrows a reading" (
     return
   }
 
-  (by_row, by_column, by_both) = each_way(link, [1.5 * F64(place)])
-  rough_sizes = [size_of(by_row[0]), size_of(by_column[0])]
+  ways = each_way(link, [1.5 * F64(place)])
+  rough_sizes = [size_of(ways.row[0]), size_of(ways.column[0])]
   expect rough_sizes.all(size => size < 150.0)
-  expect rough_sizes.any(size => size > 1.5 * size_of(by_both[0]))
+  expect rough_sizes.any(size => size > 1.5 * size_of(ways.both[0]))
 }
 
 type Halvings = Int where 0 <= it <= 40
@@ -374,9 +352,9 @@ test "however little loss is expected, one packet leaves at most a quarter of th
   expected_loss = F64(loss) / 100.0 * 0.5.powi(halvings)
   values = List.filled_by(601, i => F64(i) / 4.0)
   link = Link(Settings { ..sensor, bit_budget, expected_loss, batch_size: values.size })
-  (by_row, by_column, _) = each_way(link, values)
+  ways = each_way(link, values)
   for i, value in values {
-    for rough in [by_row[i], by_column[i]] {
+    for rough in [ways.row[i], ways.column[i]] {
       // The allowance is for the rounding of a cell's edges, and is far less than any cell.
       expect size_of(rough) <= 37.5 + 1e-13 and interval_of(rough).has(value)
     }
@@ -398,10 +376,10 @@ test "intervals still narrow when a cell is only 1e-14 of the range's larger end
   high = low + low.abs() * 1.01e-11
   values = List.filled_by(1002, i => low + (high - low) / 1004.0 * (F64(i) + 1.5))
   link = Link(Settings { ..sensor, low, high, batch_size: values.size })
-  (by_row, by_column, by_both) = each_way(link, values)
-  for i, fine in by_both {
-    expect 0.0 < size_of(fine) < size_of(by_row[i]) < high - low
-    expect size_of(fine) < size_of(by_column[i]) < high - low
+  ways = each_way(link, values)
+  for i, fine in ways.both {
+    expect 0.0 < size_of(fine) < size_of(ways.row[i]) < high - low
+    expect size_of(fine) < size_of(ways.column[i]) < high - low
   }
 }
 
@@ -412,8 +390,8 @@ test "a budget that has room for only one cell is refused" {
 test "the second packet sharpens a reading even when most are expected to be lost" {
   (bit_budget, expected_loss) = each((6, 0.43), (8, 0.73), (16, 0.98), (16, 1.0))
   link = Link(Settings { ..sensor, bit_budget, expected_loss })
-  (by_row, by_column, by_both) = each_way(link, [81.3])
-  expect size_of(by_both[0]) < 0.6 * min(size_of(by_row[0]), size_of(by_column[0]))
+  ways = each_way(link, [81.3])
+  expect size_of(ways.both[0]) < 0.6 * min(size_of(ways.row[0]), size_of(ways.column[0]))
 }
 
 fn ends_of(readings: [Reading]) -> Text {
@@ -423,28 +401,28 @@ fn ends_of(readings: [Reading]) -> Text {
 
 test "when no loss is expected, one packet alone is still useful" {
   link = Link(Settings { ..sensor, expected_loss: 0.0 })
-  (by_row, by_column, by_both) = each_way(link, [100.0])
-  expect ends_of(by_row) == "75.3695 to 112.6884"
-  expect ends_of(by_column) == "87.5579 to 124.1452"
-  expect ends_of(by_both) == "99.9951 to 100.0024"
+  ways = each_way(link, [100.0])
+  expect ends_of(ways.row) == "75.3695 to 112.6884"
+  expect ends_of(ways.column) == "87.5579 to 124.1452"
+  expect ends_of(ways.both) == "99.9951 to 100.0024"
   expect link.band_width() == 101
 }
 
 test "with the smallest budget, one packet alone leaves exactly a quarter of the range" {
   link = Link(Settings { ..sensor, bit_budget: 6, expected_loss: each(0.001, 0.01) })
-  (by_row, by_column, by_both) = each_way(link, [81.3])
-  expect ends_of(by_row) == "75.0000 to 112.5000"
-  expect ends_of(by_column) == "56.2500 to 93.7500"
-  expect ends_of(by_both) == "75.0000 to 93.7500"
+  ways = each_way(link, [81.3])
+  expect ends_of(ways.row) == "75.0000 to 112.5000"
+  expect ends_of(ways.column) == "56.2500 to 93.7500"
+  expect ends_of(ways.both) == "75.0000 to 93.7500"
   expect link.band_width() == 2
 }
 
 test "with 8 bits and little loss expected, one packet alone is still useful" {
   link = Link(Settings { ..sensor, bit_budget: 8, expected_loss: 0.001 })
-  (by_row, by_column, by_both) = each_way(link, [81.3])
-  expect ends_of(by_row) == "68.1818 to 103.6364"
-  expect ends_of(by_column) == "60.0000 to 84.5455"
-  expect ends_of(by_both) == "79.0909 to 81.8182"
+  ways = each_way(link, [81.3])
+  expect ends_of(ways.row) == "68.1818 to 103.6364"
+  expect ends_of(ways.column) == "60.0000 to 84.5455"
+  expect ends_of(ways.both) == "79.0909 to 81.8182"
   expect link.band_width() == 5
 }
 
@@ -472,8 +450,8 @@ test "a packet from an older sender whose band is too wide is refused" {
 // This is an exception that README.md lists.
 test "when cells are smaller than the gaps between floats, a second packet may sharpen nothing" {
   link = Link(Settings { ..sensor, low: 1e15, high: 1e15 + 1.0 })
-  (by_row, _, by_both) = each_way(link, [1e15 + 0.5])
-  expect interval_of(by_row[0]) == interval_of(by_both[0])
+  ways = each_way(link, [1e15 + 0.5])
+  expect interval_of(ways.row[0]) == interval_of(ways.both[0])
 }
 
 test "each failure says what went wrong" {

@@ -1,3 +1,5 @@
+import ./tests/support/helpers { flipped, resealed }
+
 fn sample() -> List<u8> {
   header = Header {
     side: :column,
@@ -12,15 +14,6 @@ fn sample() -> List<u8> {
 
 fn long_sample(payload_size: Size) -> List<u8> {
   write(read(sample()).0, List.filled_by(payload_size, i => u8.wrap(i * i / 7)))
-}
-
-// Returns the sample with one byte changed, and a checksum that matches.
-fn resealed(at: Int, byte: u8) -> List<u8> {
-  var packet = sample()
-  end = packet.size - 4
-  packet[at] = byte
-  packet.store_le32(end, crc.crc32c(0, packet[..end]))
-  packet
 }
 
 test "the format, worked by hand" {
@@ -40,16 +33,12 @@ test "a packet that's cut short, lengthened or has any bit flipped is refused" {
   packet = sample()
   for size in 0..packet.size { expect read(packet[..size]) fails :damaged }
   expect read(packet + [0]) fails :damaged
-  for bit in 0..8 * packet.size {
-    var flipped = copy packet
-    flipped[bit / 8] ^= u8(1) << (bit % 8)
-    expect read(flipped) fails :damaged
-  }
+  for bit in 0..8 * packet.size { expect read(flipped(packet, bit)) fails :damaged }
 }
 
 test "an unknown version or side is refused" {
-  expect read(resealed(0, 2)) fails :unknown_version(2)
-  expect read(resealed(1, 2)) fails :damaged
+  expect read(resealed(sample(), 0, 2)) fails :unknown_version(2)
+  expect read(resealed(sample(), 1, 2)) fails :damaged
 }
 
 test "damage is noticed anywhere in a long packet" {
@@ -82,7 +71,7 @@ test "a scan's packet has its own version, and its part's number before its payl
 }
 
 test "a reader of scans refuses other versions, and a packet with no room for a part's number" {
-  expect read(resealed(0, 0), scan_version) fails :unknown_version(0)
-  expect read(resealed(0, 3), scan_version) fails :unknown_version(3)
-  expect read(resealed(0, 2), scan_version) fails :damaged
+  expect read(resealed(sample(), 0, 0), scan_version) fails :unknown_version(0)
+  expect read(resealed(sample(), 0, 3), scan_version) fails :unknown_version(3)
+  expect read(resealed(sample(), 0, 2), scan_version) fails :damaged
 }

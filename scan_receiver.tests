@@ -4,6 +4,7 @@ import ./packet { Header }
 import ./tests/support/fixtures { boiler, boilers, plant, plant_with, scan_7, sensor }
 import ./receiver { Receiver }
 import ./scan_link { Channel, ScanSettings }
+import ./tests/support/helpers { scan_receiver_of }
 
 const by_row: List<Text> = [
   "81.2749 to 82.3207",
@@ -26,12 +27,6 @@ const by_both: List<Text> = [
   "309.9117 to 310.0393",
 ]
 
-fn receiver_of(settings: ScanSettings, packets: [List<u8>]) -> ScanReceiver {
-  var listener = ScanReceiver(ScanLink(settings))
-  for bytes in packets { _ = listener.receive(bytes) }
-  listener
-}
-
 // The plant's readings of scan 7, with five decimals for the frequency and four for the others.
 fn shown(listener: ScanReceiver) -> List<Text> {
   readings = listener.readings(7)
@@ -46,22 +41,22 @@ test "either packet of a part gives rough readings, and both give fine ones" {
   roomy = ScanSettings { ..plant, packet_limit: 1400 }
   packets = ScanLink(roomy).encode(7, scan_7)
   expect packets.map(bytes => bytes.size) == [33, 33]
-  expect shown(receiver_of(roomy, packets[..1])) == by_row
-  expect shown(receiver_of(roomy, packets[1..])) == by_column
-  expect shown(receiver_of(roomy, packets)) == by_both
-  expect receiver_of(roomy, packets).readings(8) == [:missing, :missing, :missing, :missing]
+  expect shown(scan_receiver_of(roomy, packets[..1])) == by_row
+  expect shown(scan_receiver_of(roomy, packets[1..])) == by_column
+  expect shown(scan_receiver_of(roomy, packets)) == by_both
+  expect scan_receiver_of(roomy, packets).readings(8) == [:missing, :missing, :missing, :missing]
 }
 
 test "a packet affects only the channels of its own part" {
   packets = ScanLink(plant).encode(7, scan_7)
-  var listener = receiver_of(plant, [packets[3]])
+  var listener = scan_receiver_of(plant, [packets[3]])
   expect shown(listener) == ["missing", "missing", "missing", by_column[3]]
   expect listener.receive(packets[0]) == 7
   expect shown(listener) == by_row[..3] + by_column[3..]
 }
 
 test "all four packets make every reading fine, in any order and with duplicates" {
-  var left = ScanLink(plant).encode(7, scan_7), listener = receiver_of(plant, [])
+  var left = ScanLink(plant).encode(7, scan_7), listener = scan_receiver_of(plant, [])
   while not left.is_empty() {
     bytes = left.remove(each(0..left.size))
     expect listener.receive(bytes) == 7 and listener.receive(bytes) == 7
@@ -72,7 +67,7 @@ test "all four packets make every reading fine, in any order and with duplicates
 
 test "one packet alone has its channels' marks" {
   packets = ScanLink(plant).encode(8, [151.0, F64.nan(), 49.0, 500.0])
-  expect receiver_of(plant, packets[..1]).readings(8)
+  expect scan_receiver_of(plant, packets[..1]).readings(8)
     == [:above(150.0), :not_a_number, :below(49.5), :missing]
 }
 
@@ -81,17 +76,18 @@ test "a burst leaves nothing missing unless it's longer than the number of parts
   packets = ScanLink(settings).encode(0, List.filled_by(10_000, i => F64(i % 151)))
   for start in 0..=8 {
     survivors = packets[..start] + packets[start + 8..]
-    expect receiver_of(settings, survivors).readings(0).count(found => found is :rough(_)) == 10_000
+    expect scan_receiver_of(settings, survivors).readings(0).count(found => found is :rough(_))
+      == 10_000
   }
 
-  readings = receiver_of(settings, packets[9..]).readings(0)
+  readings = scan_receiver_of(settings, packets[9..]).readings(0)
   expect readings[..1372].all(found => found is :missing)
   expect readings[1372..].all(found => found is :rough(_))
 }
 
 test "every packet of a second scan with one number is a conflict, even for a new part" {
   packets = ScanLink(plant).encode(7, scan_7)
-  var listener = receiver_of(plant, packets[..1]), other = scan_7
+  var listener = scan_receiver_of(plant, packets[..1]), other = scan_7
 
   // 81.15 differs only in its row, and 81.8 only in its column.
   (position, value) = each((0, 20.0), (0, 81.15), (0, 81.8), (3, 310.1))
@@ -107,7 +103,8 @@ test "settings that come to the same tables and parts work together" {
   packets = ScanLink(ScanSettings { ..plant, packet_limit: 1400 }).encode(7, scan_7)
   similar = plant_with(0, Channel { ..boiler, low: -0.0, bit_budget: 17 })
   for settings in [plant, ScanSettings { ..similar, expected_loss: 0.008 }] {
-    expect shown(receiver_of(ScanSettings { ..settings, packet_limit: 33 }, packets)) == by_both
+    expect shown(scan_receiver_of(ScanSettings { ..settings, packet_limit: 33 }, packets))
+      == by_both
   }
 }
 
@@ -134,7 +131,7 @@ test "every packet is refused if its sender's list differs anywhere" {
     ),
   )
 
-  var listener = receiver_of(ours, [])
+  var listener = scan_receiver_of(ours, [])
   for stray in ScanLink(sender).encode(7, sender.channels.map(channel => channel.low)) {
     expect listener.receive(stray) fails :other_settings
   }
@@ -143,7 +140,7 @@ test "every packet is refused if its sender's list differs anywhere" {
 }
 
 test "a packet that's damaged, or for another stream, is refused" {
-  var listener = receiver_of(plant, [])
+  var listener = scan_receiver_of(plant, [])
   stray = ScanLink(ScanSettings { ..plant, stream: 3 }).encode(7, scan_7)[0]
   expect listener.receive(stray) fails :other_stream(3)
 
@@ -166,7 +163,7 @@ test "a packet that no sender could make is refused, and doesn't take its scan's
     packet.write(header, u16(1020).le_bytes()),  // Flow's table has no cell in this row.
   )
 
-  var listener = receiver_of(plant, [])
+  var listener = scan_receiver_of(plant, [])
   expect listener.receive(forged) fails :damaged
   for bytes in packets { expect listener.receive(bytes) == 7 }
 }
@@ -174,7 +171,7 @@ test "a packet that no sender could make is refused, and doesn't take its scan's
 test "each kind of receiver refuses the other's packets, and both kinds have a stream" {
   single = Link(Settings { ..sensor, stream: 5 })
   settings = ScanSettings { ..plant, channels: [boiler], stream: 5 }
-  var of_batches = Receiver(single), of_scans = receiver_of(settings, [])
+  var of_batches = Receiver(single), of_scans = scan_receiver_of(settings, [])
   for bytes in ScanLink(settings).encode(7, [81.3]) {
     expect of_batches.receive(bytes) fails :unknown_version(2)
     expect stream_of(bytes) == 5
@@ -191,7 +188,7 @@ test "each kind of receiver refuses the other's packets, and both kinds have a s
 
 test "a reading can be asked for by its exact name" {
   packets = ScanLink(plant).encode(7, scan_7)
-  listener = receiver_of(plant, packets[..each(0..=4)])
+  listener = scan_receiver_of(plant, packets[..each(0..=4)])
   expect plant.channels.map(channel => listener.reading(7, channel.name)) == listener.readings(7)
   expect listener.reading(7, "Flow") fails UnknownChannel { name: "Flow" }
   expect listener.reading(7, "") fails UnknownChannel { name: "" }
@@ -200,7 +197,7 @@ test "a reading can be asked for by its exact name" {
 
 test "a forgotten scan is freed, and can't come back" {
   sender = ScanLink(plant)
-  var listener = receiver_of(plant, sender.encode(7, scan_7) + sender.encode(8, scan_7))
+  var listener = scan_receiver_of(plant, sender.encode(7, scan_7) + sender.encode(8, scan_7))
   kept = listener.readings(8)
 
   listener.forget_before(8)

@@ -1,6 +1,8 @@
 // Checks the table under "What a budget buys" in README.md against the links that it describes.
 
-import oneway { Interval, Link, Receiver, Settings }
+import oneway { Interval, Link, Settings }
+import ./support/fixtures { sensor }
+import ./support/helpers { each_way, interval_of, size_of }
 
 const readme: [u8] = embed "../README.md"
 
@@ -16,16 +18,8 @@ fn table_rows() -> List<Row> {
   })
 }
 
-// Returns each value's interval from the row packet alone, and then each one's from the column.
-fn rough_intervals(expected_loss: F64, values: [F64]) -> List<Interval> {
-  link =
-    Link(Settings { low: 0.0, high: 150.0, bit_budget: 16, expected_loss, batch_size: values.size })
-  packets = link.encode(0, values)
-  [packets.row, packets.column].flat_map(bytes => {
-    var receiver = Receiver(link)
-    readings = receiver.readings(receiver.receive(bytes))
-    readings.map(reading => reading.interval() else panic("the values are in range"))
-  })
+fn link_of(expected_loss: F64, batch_size: Int) -> Link {
+  Link(Settings { ..sensor, expected_loss, batch_size })
 }
 
 test "the table's last column allows for the rough intervals of a value of 100" {
@@ -33,7 +27,7 @@ test "the table's last column allows for the rough intervals of a value of 100" 
     (0.0001, "97.98387 to 101.33798"),
     (0.001, "98.40000 to 100.54286"),
   ] {
-    Interval { low, high } = rough_intervals(expected_loss, [100.0])[0]
+    Interval { low, high } = interval_of(each_way(link_of(expected_loss, 1), [100.0]).row[0])
     expect "{low.to_fixed(5)} to {high.to_fixed(5)}" == ends
   }
 
@@ -45,6 +39,7 @@ test "each figure in the table's last column is its link's widest rough interval
 
   // These are 0.005 apart, and the smallest cell is 0.007 wide, so every cell has one.
   values = List.filled_by(30_001, i => F64(i) / 200.0)
-  sizes = rough_intervals(row.expected_loss, values).map(ends => ends.high - ends.low)
+  ways = each_way(link_of(row.expected_loss, values.size), values)
+  sizes = (ways.row + ways.column).map(rough => size_of(rough))
   expect sizes.max() is some(widest) and row.widest_rough - 0.01 < widest <= row.widest_rough
 }

@@ -1,9 +1,12 @@
 // What a receiver of either kind says when it fails.
 
-import crc
 import oneway { Forgotten, Refusal, ScanLink, ScanReceiver, stream_of }
 import ./support/ends { Ends, Kind }
 import ./support/fixtures { plant, scan_7 }
+import ./support/helpers { resealed }
+
+// Where a packet has its version.
+const version_at = 0
 
 // Returns the message of a call that has to fail.
 fn message_of<T, E: Shown>(call: fn() -> T fails E) -> Text {
@@ -11,19 +14,11 @@ fn message_of<T, E: Shown>(call: fn() -> T fails E) -> Text {
   panic("the call succeeded")
 }
 
-// Returns the packet with another version, and a checksum that matches.
-fn with_version(packet: [u8], version: u8) -> List<u8> {
-  var changed = copy packet[..packet.size - 4]
-  changed[0] = version
-  changed.put_le32(crc.crc32c(0, changed))
-  changed
-}
-
 test "a version that can't be read is named, and no other is" {
   link = ScanLink(plant)
   var of_scans = ScanReceiver(link), of_batches = Ends(:batch)
   packet = link.encode(7, scan_7)[each(0..4)]
-  newer = with_version(packet, 3)
+  newer = resealed(packet, version_at, 3)
   expected = "the packet has version 3 of the format, which can't be read here"
   expect message_of(() => of_scans.receive(newer)) == expected
   expect message_of(() => of_batches.receive(newer)) == expected
@@ -45,7 +40,7 @@ test "whatever refuses a packet for its version names just that version" {
   var ends = Ends(each(Kind.all))
   packet = Ends(each(Kind.all)).encode(7, 20.0)[0]
   for version in 0..=u8.max_value() {
-    bytes = with_version(packet, version)
+    bytes = resealed(packet, version_at, version)
     _ = ends.receive(bytes) catch refusal {
       if refusal is :unknown_version(_) { expect numbers_in("{refusal}") == [u64(version)] }
     }

@@ -1,8 +1,10 @@
 // Compares a link for scans with a single sensor's link for each of its channels.
 
-import oneway { Channel, Link, Reading, Receiver, ScanLink, ScanReceiver, ScanSettings, Settings }
+import oneway { Channel, Link, Reading, ScanLink, ScanReceiver, ScanSettings, Settings }
 import random
-import ./support/fixtures { ranges }
+import ./support/ends { Side }
+import ./support/fixtures { ranges, sensor }
+import ./support/helpers { flipped, packet_on, receiver_of }
 
 type ChannelCount = Int where 1 <= it <= 12
 type SmallLimit = Int where 32 <= it <= 40
@@ -37,14 +39,6 @@ fn single_link(channel: Channel, expected_loss: F64) -> Link {
   Link(Settings { low, high, bit_budget, expected_loss, batch_size: 1 })
 }
 
-fn single_reading(link: Link, value: F64, has_row: Bool, has_column: Bool) -> Reading {
-  packets = link.encode(0, [value])
-  var receiver = Receiver(link)
-  if has_row { _ = receiver.receive(packets.row) }
-  if has_column { _ = receiver.receive(packets.column) }
-  receiver.readings(0)[0]
-}
-
 test "whatever arrives, each channel reads as it would on a link of its own" (
   count: ChannelCount,
   packet_limit: SmallLimit,
@@ -71,12 +65,11 @@ test "whatever arrives, each channel reads as it would on a link of its own" (
         Choice { scan, is_rival, packet } = choice
         sent = link.encode(scan, if is_rival { rivals[Int(scan)] } else { scans[Int(scan)] })
         which = Int(packet) % sent.size
-        var bytes = copy sent[which]
+        bytes = sent[which]
         expect bytes.size == parts[which % parts.size].packet_size and bytes.size <= packet_limit
 
         if event is :arrives_damaged(_, bit) {
-          bytes[Int(bit) / 8 % bytes.size] ^= u8(1) << (bit % 8)
-          expect receiver.receive(bytes) fails :damaged
+          expect receiver.receive(flipped(bytes, bit)) fails :damaged
         } else if scan < first_kept {
           expect receiver.receive(bytes) fails :too_late(_)
         } else if kept_rival.get_or_insert(scan, is_rival) != is_rival {
@@ -96,10 +89,11 @@ test "whatever arrives, each channel reads as it would on a link of its own" (
       values = if kept_rival.get(scan) == true { rivals[Int(scan)] } else { scans[Int(scan)] }
       var expected = List<Reading>()
       for number, part in parts {
-        has_row = arrived.has((scan, number))
-        has_column = arrived.has((scan, parts.size + number))
+        sides = Side.all.filter(side => arrived.has((scan, Int(side) * parts.size + number)))
         for i in part.first_position..part.first_position + part.names.size {
-          expected.push(single_reading(singles[i], values[i], has_row, has_column))
+          alone = singles[i].encode(0, [values[i]])
+          single = receiver_of(singles[i], sides.map(side => packet_on(side, alone)))
+          expected.push(single.readings(0)[0])
         }
       }
 
