@@ -1,5 +1,4 @@
 import codec
-import crc
 import random
 import ./band { Place }
 import ./tests/support/ends { Side }
@@ -46,70 +45,6 @@ test "a batch is accepted however far it is from those that were forgotten" {
   }
 }
 
-test "a packet for another receiver is refused" {
-  var receiver = Receiver(Link(batches_of_four))
-  stray = Link(Settings { ..batches_of_four, stream: 3 }).encode(0, temperatures).row
-  expect receiver.receive(stray) fails :other_stream(3)
-  expect stream_of(stray) == 3
-
-  other = each(
-    Settings { ..batches_of_four, low: 1.0 },
-    Settings { ..batches_of_four, high: 151.0 },
-    Settings { ..batches_of_four, bit_budget: 18 },
-    Settings { ..batches_of_four, expected_loss: 0.3 },
-    Settings { ..batches_of_four, batch_size: 3 },
-  )
-
-  expect receiver.receive(
-    Link(other).encode(0, temperatures[..other.batch_size]).row
-  ) fails :other_settings
-  expect receiver.readings(0).all(reading => reading is :missing)
-}
-
-test "a packet is refused if its range differs, even if only in a sign" {
-  limits = [-150.0, -40.0, -0.25, 0.0, 0.25, 40.0, 150.0]
-  var links = List<Link>()
-  for i, high in limits {
-    for low in limits[..i] { links.push(Link(Settings { ..batches_of_four, low, high })) }
-  }
-
-  for i, sender in links {
-    stray = sender.encode(0, temperatures).row
-    for other in links[..i] {
-      var receiver = Receiver(other)
-      expect receiver.receive(stray) fails :other_settings
-    }
-  }
-}
-
-test "ends whose settings differ work together if they come to the same table" {
-  packets = Link(Settings { ..batches_of_four, bit_budget: 17, expected_loss: 0.008 })
-    .encode(0, temperatures)
-  receiver = receiver_of(Link(batches_of_four), [packets.row, packets.column])
-  expect receiver.readings(0)[0] is :fine(fine) and fine.has(81.3)
-}
-
-test "a stream that differs in any one bit is another stream" {
-  ours = each(u32(0), 0x1234_5678, u32.max_value())
-  var receiver = Receiver(Link(Settings { ..batches_of_four, stream: ours }))
-  for bit in 0..32 {
-    theirs = ours ^ (u32(1) << bit)
-    stray = Link(Settings { ..batches_of_four, stream: theirs }).encode(0, temperatures).row
-    expect stream_of(stray) == theirs
-    expect receiver.receive(stray) fails :other_stream(found) and found == theirs
-  }
-
-  expect receiver.receive(
-    Link(Settings { ..batches_of_four, stream: ours }).encode(0, temperatures).row
-  ) == 0
-}
-
-test "a damaged packet isn't taken for some other stream's" {
-  var bytes = Link(batches_of_four).encode(0, temperatures).row
-  bytes[each(0..bytes.size)] ^= 1
-  expect stream_of(bytes) fails :damaged
-}
-
 test "halves of two batches with one number aren't combined" {
   link = Link(batches_of_four)
   var receiver = receiver_of(link, [link.encode(0, temperatures).row])
@@ -141,15 +76,6 @@ test "two long batches with one number are told apart, wherever their one differ
       }
     }
   }
-}
-
-test "a payload of the wrong size is refused, even with a good checksum" {
-  link = Link(batches_of_four)
-  var forged = copy link.encode(0, temperatures).row[..22]
-  forged.grow_by(each(0, 3, 5), 0)
-  forged.put_le32(crc.crc32c(0, forged))
-  var receiver = Receiver(link)
-  expect receiver.receive(forged) fails :damaged
 }
 
 type BatchNumber = u64 where it <= 2

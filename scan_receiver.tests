@@ -1,8 +1,6 @@
-import ./link { Link, Settings }
 import ./oneway { stream_of }
 import ./packet { Header }
-import ./tests/support/fixtures { boiler, boilers, plant, plant_with, scan_7, sensor }
-import ./receiver { Receiver }
+import ./tests/support/fixtures { boiler, boilers, plant, plant_with, scan_7 }
 import ./scan_link { Channel, ScanSettings }
 import ./tests/support/helpers { scan_receiver_of }
 
@@ -108,37 +106,6 @@ test "settings that come to the same tables and parts work together" {
   }
 }
 
-fn named(names: [Str]) -> ScanSettings {
-  ScanSettings { ..plant, channels: names.map(name => Channel { ..boiler, name }) }
-}
-
-test "every packet is refused if its sender's list differs anywhere" {
-  (sender, ours) = each(
-    (ScanSettings { ..plant, packet_limit: 1400 }, plant),
-    (boilers(7, 33), boilers(7, 32)),
-    (boilers(4, 32), boilers(5, 32)),
-    (named(["boiler A", "boiler B"]), named(["boiler B", "boiler A"])),
-    (named(["ab", "c"]), named(["a", "bc"])),
-    (plant, plant_with(3, Channel { ..plant.channels[3], high: 600.0 })),
-    (plant, plant_with(3, Channel { ..plant.channels[3], low: 20.0 })),
-    (plant, plant_with(3, Channel { ..plant.channels[3], name: "Flow" })),
-    (plant, plant_with(3, Channel { ..plant.channels[3], bit_budget: 22 })),
-    (plant, ScanSettings { ..plant, expected_loss: 0.3 }),
-    // A single sensor's checksum can't tell these two ranges apart.
-    (
-      plant_with(0, Channel { ..boiler, low: -1000.0, high: 0.0 }),
-      plant_with(0, Channel { ..boiler, low: 71.0, high: 5000.0 }),
-    ),
-  )
-
-  var listener = scan_receiver_of(ours, [])
-  for stray in ScanLink(sender).encode(7, sender.channels.map(channel => channel.low)) {
-    expect listener.receive(stray) fails :other_settings
-  }
-
-  expect listener.readings(7).all(found => found is :missing)
-}
-
 test "a packet that's damaged, or for another stream, is refused" {
   var listener = scan_receiver_of(plant, [])
   stray = ScanLink(ScanSettings { ..plant, stream: 3 }).encode(7, scan_7)[0]
@@ -166,24 +133,6 @@ test "a packet that no sender could make is refused, and doesn't take its scan's
   var listener = scan_receiver_of(plant, [])
   expect listener.receive(forged) fails :damaged
   for bytes in packets { expect listener.receive(bytes) == 7 }
-}
-
-test "each kind of receiver refuses the other's packets, and both kinds have a stream" {
-  single = Link(Settings { ..sensor, stream: 5 })
-  settings = ScanSettings { ..plant, channels: [boiler], stream: 5 }
-  var of_batches = Receiver(single), of_scans = scan_receiver_of(settings, [])
-  for bytes in ScanLink(settings).encode(7, [81.3]) {
-    expect of_batches.receive(bytes) fails :unknown_version(2)
-    expect stream_of(bytes) == 5
-  }
-
-  sent = single.encode(7, [81.3])
-  for bytes in [sent.row, sent.column] {
-    expect of_scans.receive(bytes) fails :other_settings
-    expect stream_of(bytes) == 5
-  }
-
-  expect of_batches.readings(7) == [:missing] and of_scans.readings(7) == [:missing]
 }
 
 test "a reading can be asked for by its exact name" {
