@@ -1,6 +1,9 @@
 // What a receiver of either kind does with the numbers of batches and scans.
 
+import oneway { Link, Receiver, Settings }
 import ./support/ends { Ends, Kind, Side }
+import ./support/fixtures { batches_of_four, sensor, temperatures }
+import ./support/helpers { receiver_of }
 
 test "a restarted sender is heard under just the numbers that were never heard before" {
   var ends = Ends(each(Kind.all))
@@ -109,6 +112,58 @@ test "whatever numbers arrive, only what I ask to forget is refused or lost" (
     for number in heard {
       if number >= first_kept {
         expect ends.reading(number).text(2) == "19.12 to 20.17 (rough)"
+      }
+    }
+  }
+}
+
+test "a batch is accepted however far it is from those that were forgotten" {
+  link = Link(batches_of_four)
+  first_kept = each(u64(0), 5, 1_799_000_000_000)
+  var receiver = Receiver(link)
+  receiver.forget_before(first_kept)
+  for batch in List.filled_by(64, bit => first_kept + (u64(1) << bit)) + [u64.max_value()] {
+    packets = link.encode(batch, temperatures)
+    expect receiver.readings(batch)[0] is :missing
+    expect receiver.receive(packets.column) == batch and receiver.receive(packets.row) == batch
+    expect receiver.readings(batch)[0] is :fine(interval) and interval.has(temperatures[0])
+  }
+}
+
+test "halves of two batches with one number aren't combined" {
+  link = Link(batches_of_four)
+  var receiver = receiver_of(link, [link.encode(0, temperatures).row])
+  before = receiver.readings(0)
+
+  // The values are so close that their rows and columns would fit together.
+  restarted = link.encode(0, [81.45, 0.0, 150.0, 42.42])
+  expect receiver.receive(restarted.column) fails :conflict
+  expect receiver.readings(0) == before
+}
+
+// The sensor's row and column for a value. Each is the one byte after its packet's header.
+fn place_of(value: F64) -> (u8, u8) {
+  packets = Link(sensor).encode(0, [value])
+  (packets.row[22], packets.column[22])
+}
+
+test "two long batches with one number are told apart, wherever their one difference is" {
+  link = Link(Settings { ..sensor, batch_size: 300 })
+  var values = List.filled(300, 81.3)
+  first = link.encode(0, values)
+
+  // One neighbor differs only in its row, and the other only in its column.
+  expect place_of(81.3) == (137, 136)
+  expect place_of(81.15) == (136, 136)
+  expect place_of(81.8) == (137, 137)
+  for neighbor in [81.15, 81.8] {
+    for i in 0..values.size {
+      values[i] = neighbor
+      second = link.encode(0, values)
+      values[i] = 81.3
+      for (kept, stray) in [(first.row, second.column), (first.column, second.row)] {
+        var receiver = receiver_of(link, [kept])
+        expect receiver.receive(stray) fails :conflict
       }
     }
   }
