@@ -49,19 +49,3 @@ test "a packet from an older sender whose band is too wide is refused" {
   expect receiver.receive(bytes) fails :other_settings
   expect receiver.readings(0) == [:missing]
 }
-
-test "each failure says what went wrong" {
-  expect "{Refusal.damaged}" == "the packet is damaged"
-  expect "{Refusal.unknown_version(2)}"
-    == "the packet has version 2 of the format, which can't be read here"
-  expect "{Refusal.other_stream(7)}" == "the packet belongs to stream 7"
-  expect "{Refusal.other_settings}" == "the packet's sender has different settings"
-  expect "{Refusal.conflict}".contains("the same batch or scan number")
-  expect "{Refusal.too_late(5)}" == "the packet's batch or scan, 5, has been forgotten"
-  expect "{Forgotten { batch: 5 }}" == "batch or scan 5 has been forgotten"
-  expect "{WrongBatchSize { expected: 3, found: 2 }}" == "a batch has 3 readings, but 2 were given"
-  expect "{BadSetting.range}".starts_with("low must be less than high")
-  expect "{BadSetting.bit_budget}" == "bit_budget must be from 6 to 64"
-  expect "{BadSetting.expected_loss}" == "expected_loss must be from 0 to 1"
-  expect "{BadSetting.batch_size}" == "batch_size must be from 1 to 4294967295"
-}

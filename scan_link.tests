@@ -72,15 +72,6 @@ test "both kinds of link accept a tiny range whose cells are just large enough" 
   expect ScanLink(ScanSettings { ..plant, channels, expected_loss: 0.0 }) succeeds
 }
 
-test "each bad setting says what's wrong" {
-  expect "{BadScanSetting.channel_count}" == "there must be from 1 to 65535 channels"
-  expect "{BadScanSetting.packet_limit}" == "packet_limit must be 32 or more"
-  expect "{BadScanSetting.expected_loss}" == "expected_loss must be from 0 to 1"
-  expect "{BadScanSetting.name(4)}" == "channel 4: name mustn't be empty or repeated"
-  expect "{BadScanSetting.bit_budget(1)}" == "channel 1: bit_budget must be from 6 to 64"
-  expect "{BadScanSetting.range(0)}".starts_with("channel 0: low must be less than high")
-}
-
 // These bytes were worked out apart from this package. A receiver can't ask a sender to upgrade, so
 // they mustn't change.
 test "a scan is every part's row, and then every part's column" {
@@ -106,6 +97,4 @@ test "a scan with the wrong number of values is refused" {
     expected: 4,
     found,
   } and found == count
-
-  expect "{WrongScanSize { expected: 4, found: 3 }}" == "a scan has 4 values, but 3 were given"
 }

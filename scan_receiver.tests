@@ -141,7 +141,6 @@ test "a reading can be asked for by its exact name" {
   expect plant.channels.map(channel => listener.reading(7, channel.name)) == listener.readings(7)
   expect listener.reading(7, "Flow") fails UnknownChannel { name: "Flow" }
   expect listener.reading(7, "") fails UnknownChannel { name: "" }
-  expect "{UnknownChannel { name: "Flow" }}" == `no channel is named "Flow"`
 }
 
 test "a forgotten scan is freed, and can't come back" {

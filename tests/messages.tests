@@ -1,9 +1,46 @@
-// What a receiver of either kind says when it fails.
+// The wording of every failure.
 
-import oneway { Forgotten, Refusal, ScanLink, ScanReceiver, stream_of }
+import oneway {
+  BadDecimals, BadScanSetting, BadSetting, Forgotten, Refusal, ScanLink, ScanReceiver,
+  UnknownChannel, WrongBatchSize, WrongScanSize, stream_of,
+}
 import ./support/ends { Ends, Kind }
 import ./support/fixtures { plant, scan_7 }
 import ./support/helpers { resealed }
+
+test "each of a receiver's failures says what went wrong" {
+  expect "{Refusal.damaged}" == "the packet is damaged"
+  expect "{Refusal.unknown_version(2)}"
+    == "the packet has version 2 of the format, which can't be read here"
+  expect "{Refusal.other_stream(7)}" == "the packet belongs to stream 7"
+  expect "{Refusal.other_settings}" == "the packet's sender has different settings"
+  expect "{Refusal.conflict}".contains("the same batch or scan number")
+  expect "{Refusal.too_late(5)}" == "the packet's batch or scan, 5, has been forgotten"
+  expect "{Refusal.too_late(1_799_337_600)}"
+    == "the packet's batch or scan, 1799337600, has been forgotten"
+  expect "{Forgotten { batch: 5 }}" == "batch or scan 5 has been forgotten"
+  expect "{UnknownChannel { name: "Flow" }}" == `no channel is named "Flow"`
+}
+
+test "each bad setting says what's wrong" {
+  expect "{BadSetting.range}".starts_with("low must be less than high")
+  expect "{BadSetting.bit_budget}" == "bit_budget must be from 6 to 64"
+  expect "{BadSetting.expected_loss}" == "expected_loss must be from 0 to 1"
+  expect "{BadSetting.batch_size}" == "batch_size must be from 1 to 4294967295"
+
+  expect "{BadScanSetting.channel_count}" == "there must be from 1 to 65535 channels"
+  expect "{BadScanSetting.packet_limit}" == "packet_limit must be 32 or more"
+  expect "{BadScanSetting.expected_loss}" == "expected_loss must be from 0 to 1"
+  expect "{BadScanSetting.name(4)}" == "channel 4: name mustn't be empty or repeated"
+  expect "{BadScanSetting.bit_budget(1)}" == "channel 1: bit_budget must be from 6 to 64"
+  expect "{BadScanSetting.range(0)}".starts_with("channel 0: low must be less than high")
+}
+
+test "each wrong count says what was given" {
+  expect "{WrongBatchSize { expected: 3, found: 2 }}" == "a batch has 3 readings, but 2 were given"
+  expect "{WrongScanSize { expected: 4, found: 3 }}" == "a scan has 4 values, but 3 were given"
+  expect "{BadDecimals { found: 10 }}" == "decimals must be from 0 to 9, but 10 was given"
+}
 
 // Where a packet has its version.
 const version_at = 0

@@ -77,9 +77,7 @@ test "forgetting can't be undone, but a new receiver hears the real packets" {
   ends.forget_before(now - 100)
   real = ends.encode(now, 20.0)
   for bytes in real {
-    expect ends.receive(bytes) fails refusal
-      and refusal == :too_late(now)
-      and "{refusal}" == "the packet's batch or scan, 1799337600, has been forgotten"
+    expect ends.receive(bytes) fails refusal and refusal == :too_late(now)
   }
 
   ends = Ends(kind)

@@ -75,8 +75,6 @@ test "a count of decimals outside 0 to 9 fails, whatever the reading is" {
   }
 }
 
-expect "{BadDecimals { found: 10 }}" == "decimals must be from 0 to 9, but 10 was given"
-
 // Rounded to the nearest, these would be "20 to 20", "below 0" and "above 10".
 test "rounding doesn't leave the value out" {
   expect each_way(Link(sensor), [20.01]).both[0].text(0) == "19 to 21"
