@@ -1,8 +1,8 @@
-import ./tests/support/fixtures { plant, scan_7 }
+import ./tests/support/fixtures { plant, scan_7, small }
 
 // The laws about a whole receiver would be empty if no real history were fair.
 test "a batch gets through among damaged packets, strays and other batches" {
-  settings = Settings { low: 0.0, high: 44.0, bit_budget: 8, expected_loss: 0.007, batch_size: 2 }
+  settings = Settings { ..small, batch_size: 2 }
   link = Link(settings)
   values = [9.25, 50.0]
   sent = link.encode(5, values)

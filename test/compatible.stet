@@ -8,9 +8,8 @@ import oneway { Link, Receiver, Settings }
 // A bit budget, the least and the most expected loss to try, and the fingerprint of those links.
 type Pin = (Int, F64, F64, u64)
 
-// These links have kept to a quarter of the range since before that was a rule, and their
-// fingerprints are from then.
-const original: List<Pin> = [
+// On these links, the band with the least error keeps to a quarter of the range anyway.
+const tuned_to_loss: List<Pin> = [
   (6, 0.0635, 0.4, 0xd1bc_b9a1_40d6_50f8),
   (8, 0.00114, 0.4, 0x9bae_0388_8070_9471),
   (10, 7.15e-5, 0.4, 0xc4f0_06c3_fb2e_90a0),
@@ -26,7 +25,7 @@ const original: List<Pin> = [
 ]
 
 // On these links, it's the limit of a quarter that holds the band's width down.
-const limited: List<Pin> = [
+const held_to_quarter: List<Pin> = [
   (6, 0.0, 0.0634, 0x0206_c330_91b1_64df),
   (8, 0.0, 0.00113, 0x8d76_7344_82dc_4f45),
   (10, 0.0, 7.14e-5, 0xcfac_38df_6867_6ad7),
@@ -61,7 +60,7 @@ fn fingerprint(bit_budget: Int, expected_loss: F64, earlier: u64) -> u64 {
 
 fn main() -> u8 {
   var code = u8(0)
-  for (bit_budget, least_loss, most_loss, expected) in original + limited {
+  for (bit_budget, least_loss, most_loss, expected) in tuned_to_loss + held_to_quarter {
     var found = fingerprint(bit_budget, least_loss, 0), loss = 0.4
     while loss > 1e-10 {
       if least_loss < loss <= most_loss { found = fingerprint(bit_budget, loss, found) }

@@ -13,6 +13,16 @@ pub const sensor = Settings {
 pub const batches_of_four = Settings { ..sensor, batch_size: 4 }
 pub const temperatures = [81.3, 0.0, 150.0, 42.42]
 
+// It has 44 cells, each of size 1, so its packets can be worked out by hand.
+pub const small = Settings {
+  low: 0.0,
+  high: 44.0,
+  bit_budget: 8,
+  expected_loss: 0.007,
+  batch_size: 3,
+  stream: 7,
+}
+
 // It has the sensor's range and budget.
 pub const boiler = Channel { name: "boiler", low: 0.0, high: 150.0, bit_budget: 16 }
 

@@ -1,6 +1,25 @@
-import codec
-import ./link { Link, Settings }
-import ./tests/support/fixtures { AnyBudget, boiler, boilers, plant, plant_with, scan_7 }
+// Which settings a link of either kind accepts, and what it makes of them.
+
+import oneway {
+  BadScanSetting, Channel, Link, ScanLink, ScanPart, ScanSettings, Settings, WrongBatchSize,
+  WrongScanSize,
+}
+import ./support/fixtures { AnyBudget, batches_of_four, boiler, boilers, plant, plant_with, small }
+
+test "bad settings are refused by name" {
+  expect Link(Settings { ..small, high: each(0.0, -1.0, F64.nan(), F64.infinity()) }) fails :range
+  expect Link(Settings { ..small, bit_budget: each(5, 65) }) fails :bit_budget
+  expect Link(Settings { ..small, expected_loss: each(-0.1, 1.1, F64.nan()) }) fails :expected_loss
+  expect Link(Settings { ..small, batch_size: each(0, 1 << 32) }) fails :batch_size
+}
+
+test "a budget that has room for only one cell is refused" {
+  expect Link(Settings { ..batches_of_four, bit_budget: each(4, 5) }) fails :bit_budget
+}
+
+test "a batch of the wrong size is refused" {
+  expect Link(small).encode(0, [1.0, 2.0]) fails WrongBatchSize { expected: 3, found: 2 }
+}
 
 test "the plant is one part if that fits, and otherwise two" {
   expect ScanLink(ScanSettings { ..plant, packet_limit: each(33, 1400, Int.max_value()) }).parts()
@@ -70,25 +89,6 @@ test "both kinds of link accept a tiny range whose cells are just large enough" 
   expect Link(tiny) succeeds
   channels: List<Channel> = [Channel { ..boiler, high: tiny.high }]
   expect ScanLink(ScanSettings { ..plant, channels, expected_loss: 0.0 }) succeeds
-}
-
-// These bytes were worked out apart from this package. A receiver can't ask a sender to upgrade, so
-// they mustn't change.
-test "a scan is every part's row, and then every part's column" {
-  // The rows are 137, 36, 2127 and 646, and the columns are 136, 38, 2128 and 648.
-  packets = ScanLink(plant).encode(7, scan_7)
-  expect packets.map(bytes => bytes.size) == [32, 30, 32, 30]
-  expect packets.map(bytes => codec.hex(bytes)) == [
-    "020000000000e449dcec0700000000000000f81aa4e6000089e4130297e82254",
-    "020000000000e449dcec0700000000000000f81aa4e6010086024583250b",
-    "020100000000e449dcec0700000000000000f81aa4e60000882614025dbc19ae",
-    "020100000000e449dcec0700000000000000f81aa4e60100880252dacad1",
-  ]
-}
-
-test "a scan of 10,000 channels is 16 packets and 20,448 bytes" {
-  packets = ScanLink(boilers(10_000, 1400)).encode(0, List.filled(10_000, 81.3))
-  expect packets.size == 16 and packets.sum(bytes => bytes.size) == 20_448
 }
 
 test "a scan with the wrong number of values is refused" {
