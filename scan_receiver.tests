@@ -1,123 +1,23 @@
+// These look inside a receiver or a packet, which the tests in tests/ can't do.
+
 import ./oneway { stream_of }
 import ./packet { Header }
-import ./tests/support/fixtures { boiler, boilers, plant, plant_with, scan_7 }
-import ./scan_link { Channel, ScanSettings }
+import ./scan_link { ScanSettings }
+import ./tests/support/fixtures { plant, scan_7 }
 import ./tests/support/helpers { scan_receiver_of }
 
-const by_row: List<Text> = [
-  "81.2749 to 82.3207",
-  "5.9322 to 6.2288",
-  "50.01968 to 50.02011",
-  "309.1462 to 310.0393",
-]
-
-const by_column: List<Text> = [
-  "80.3785 to 81.4243",
-  "6.1864 to 6.4831",
-  "50.01980 to 50.02023",
-  "309.9117 to 310.8047",
-]
-
-const by_both: List<Text> = [
-  "81.2749 to 81.4243",
-  "6.1864 to 6.2288",
-  "50.01998 to 50.02004",
-  "309.9117 to 310.0393",
-]
-
-// The plant's readings of scan 7, with five decimals for the frequency and four for the others.
-fn shown(listener: ScanReceiver) -> List<Text> {
-  readings = listener.readings(7)
-  List.filled_by(readings.size, i => {
-    ends = readings[i].interval() else return "{readings[i]}"
-    decimals = if i == 2 { 5 } else { 4 }
-    "{ends.low.to_fixed(decimals)} to {ends.high.to_fixed(decimals)}"
-  })
-}
-
-test "either packet of a part gives rough readings, and both give fine ones" {
-  roomy = ScanSettings { ..plant, packet_limit: 1400 }
-  packets = ScanLink(roomy).encode(7, scan_7)
-  expect packets.map(bytes => bytes.size) == [33, 33]
-  expect shown(scan_receiver_of(roomy, packets[..1])) == by_row
-  expect shown(scan_receiver_of(roomy, packets[1..])) == by_column
-  expect shown(scan_receiver_of(roomy, packets)) == by_both
-  expect scan_receiver_of(roomy, packets).readings(8) == [:missing, :missing, :missing, :missing]
-}
-
-test "a packet affects only the channels of its own part" {
-  packets = ScanLink(plant).encode(7, scan_7)
-  var listener = scan_receiver_of(plant, [packets[3]])
-  expect shown(listener) == ["missing", "missing", "missing", by_column[3]]
-  expect listener.receive(packets[0]) == 7
-  expect shown(listener) == by_row[..3] + by_column[3..]
-}
-
-test "all four packets make every reading fine, in any order and with duplicates" {
-  var left = ScanLink(plant).encode(7, scan_7), listener = scan_receiver_of(plant, [])
-  while not left.is_empty() {
-    bytes = left.remove(each(0..left.size))
-    expect listener.receive(bytes) == 7 and listener.receive(bytes) == 7
-  }
-
-  expect shown(listener) == by_both and listener.readings(7).all(found => found is :fine(_))
-}
-
-test "one packet alone has its channels' marks" {
-  packets = ScanLink(plant).encode(8, [151.0, F64.nan(), 49.0, 500.0])
-  expect scan_receiver_of(plant, packets[..1]).readings(8)
-    == [:above(150.0), :not_a_number, :below(49.5), :missing]
-}
-
-test "a burst leaves nothing missing unless it's longer than the number of parts" {
-  settings = boilers(10_000, 1400)
-  packets = ScanLink(settings).encode(0, List.filled_by(10_000, i => F64(i % 151)))
-  for start in 0..=8 {
-    survivors = packets[..start] + packets[start + 8..]
-    expect scan_receiver_of(settings, survivors).readings(0).count(found => found is :rough(_))
-      == 10_000
-  }
-
-  readings = scan_receiver_of(settings, packets[9..]).readings(0)
-  expect readings[..1372].all(found => found is :missing)
-  expect readings[1372..].all(found => found is :rough(_))
-}
-
-test "every packet of a second scan with one number is a conflict, even for a new part" {
-  packets = ScanLink(plant).encode(7, scan_7)
-  var listener = scan_receiver_of(plant, packets[..1]), other = scan_7
-
-  // 81.15 differs only in its row, and 81.8 only in its column.
-  (position, value) = each((0, 20.0), (0, 81.15), (0, 81.8), (3, 310.1))
-  other[position] = value
-  for stray in ScanLink(plant).encode(7, other) { expect listener.receive(stray) fails :conflict }
-  expect shown(listener) == by_row[..3] + ["missing"]
-
-  for bytes in packets[1..] { expect listener.receive(bytes) == 7 }
-  expect shown(listener) == by_both
-}
-
-test "settings that come to the same tables and parts work together" {
-  packets = ScanLink(ScanSettings { ..plant, packet_limit: 1400 }).encode(7, scan_7)
-  similar = plant_with(0, Channel { ..boiler, low: -0.0, bit_budget: 17 })
-  for settings in [plant, ScanSettings { ..similar, expected_loss: 0.008 }] {
-    expect shown(scan_receiver_of(ScanSettings { ..settings, packet_limit: 33 }, packets))
-      == by_both
-  }
-}
-
 test "a packet that's damaged, or for another stream, is refused" {
-  var listener = scan_receiver_of(plant, [])
+  var receiver = scan_receiver_of(plant, [])
   stray = ScanLink(ScanSettings { ..plant, stream: 3 }).encode(7, scan_7)[0]
-  expect listener.receive(stray) fails :other_stream(3)
+  expect receiver.receive(stray) fails :other_stream(3)
 
   var bytes = copy ScanLink(plant).encode(7, scan_7)[0]
   at = each(0..bytes.size)
-  expect listener.receive(bytes[..at]) fails :damaged
+  expect receiver.receive(bytes[..at]) fails :damaged
   bytes[at] ^= 1
-  expect listener.receive(bytes) fails :damaged
+  expect receiver.receive(bytes) fails :damaged
   expect stream_of(bytes) fails :damaged
-  expect listener.scans.is_empty()
+  expect receiver.scans.is_empty()
 }
 
 test "a packet that no sender could make is refused, and doesn't take its scan's number" {
@@ -130,29 +30,21 @@ test "a packet that no sender could make is refused, and doesn't take its scan's
     packet.write(header, u16(1020).le_bytes()),  // Flow's table has no cell in this row.
   )
 
-  var listener = scan_receiver_of(plant, [])
-  expect listener.receive(forged) fails :damaged
-  for bytes in packets { expect listener.receive(bytes) == 7 }
-}
-
-test "a reading can be asked for by its exact name" {
-  packets = ScanLink(plant).encode(7, scan_7)
-  listener = scan_receiver_of(plant, packets[..each(0..=4)])
-  expect plant.channels.map(channel => listener.reading(7, channel.name)) == listener.readings(7)
-  expect listener.reading(7, "Flow") fails UnknownChannel { name: "Flow" }
-  expect listener.reading(7, "") fails UnknownChannel { name: "" }
+  var receiver = scan_receiver_of(plant, [])
+  expect receiver.receive(forged) fails :damaged
+  for bytes in packets { expect receiver.receive(bytes) == 7 }
 }
 
 test "a forgotten scan is freed, and can't come back" {
   sender = ScanLink(plant)
-  var listener = scan_receiver_of(plant, sender.encode(7, scan_7) + sender.encode(8, scan_7))
-  kept = listener.readings(8)
+  var receiver = scan_receiver_of(plant, sender.encode(7, scan_7) + sender.encode(8, scan_7))
+  kept = receiver.readings(8)
 
-  listener.forget_before(8)
-  listener.forget_before(1)
-  expect listener.scans.keys() == [8] and listener.readings(8) == kept
-  for bytes in sender.encode(7, scan_7) { expect listener.receive(bytes) fails :too_late(7) }
-  expect listener.readings(7) fails Forgotten { batch: 7 }
-  expect listener.reading(7, "flow") fails Forgotten { batch: 7 }
-  expect listener.reading(7, "Flow") fails UnknownChannel { .. }
+  receiver.forget_before(8)
+  receiver.forget_before(1)
+  expect receiver.scans.keys() == [8] and receiver.readings(8) == kept
+  for bytes in sender.encode(7, scan_7) { expect receiver.receive(bytes) fails :too_late(7) }
+  expect receiver.readings(7) fails Forgotten { batch: 7 }
+  expect receiver.reading(7, "flow") fails Forgotten { batch: 7 }
+  expect receiver.reading(7, "Flow") fails UnknownChannel { .. }
 }

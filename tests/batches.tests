@@ -1,5 +1,8 @@
-import ./tests/support/helpers { interval_of, receiver_of }
-import ./tests/support/fixtures { batches_of_four, sensor, temperatures }
+// Sends a single sensor's batches, and checks the readings that come out.
+
+import oneway { Link, Receiver }
+import ./support/fixtures { batches_of_four, sensor, temperatures }
+import ./support/helpers { interval_of, receiver_of }
 
 test "a reading is missing, then rough, then fine" {
   link = Link(batches_of_four)
