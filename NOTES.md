@@ -53,10 +53,14 @@ A rule about a single sensor's readings holds for each channel's too, with a sca
   as many cells as the band is wide.
 
 ### Failures
+- If several of a single sensor's settings are wrong, the failure names the first of these: the budget,
+  the batch size, the expected loss and the range.
 - If several of a scan link's settings are wrong, the failure names the first of these: the number of
   channels, the packet limit, the expected loss, and then each channel's name, budget and range in turn.
 - Of two channels with one name, the later is at fault.
 - An unknown name fails as unknown, even if its scan has been forgotten too.
+- A packet with several faults is refused for the first of these: a bad checksum, its version, its
+  stream, its settings and being too late.
 - A single sensor's receiver refuses a scan's packet as `:unknown_version(2)`. A scan's receiver
   refuses a single sensor's packet as `:other_settings`, or as `:other_stream` if that differs too.
 - Both kinds of receiver fail with the same `Refusal` and `Forgotten`, so their messages say "batch or

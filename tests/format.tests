@@ -2,8 +2,9 @@
 // test/compatible.stet pins many more links, by their fingerprints.
 
 import codec
-import oneway { Link, Receiver, ScanLink, Settings }
-import ./support/fixtures { batches_of_four, boilers, plant, scan_7, sensor, small }
+import oneway { Link, Receiver, ScanLink, Settings, UnknownChannel }
+import ./support/fixtures { batches_of_four, boilers, named, plant, scan_7, sensor, small }
+import ./support/helpers { scan_receiver_of }
 
 test "a batch, worked by hand" {
   link = Link(small)
@@ -20,6 +21,12 @@ test "the two packets keep to the budget, and use all of an even one" {
   packets = Link(Settings { ..small, bit_budget, batch_size: 8 }).encode(0, [1.0; 8])
   payload_size = packets.row.size + packets.column.size - 2 * 26
   expect payload_size == bit_budget - bit_budget % 2
+}
+
+test "the largest batch's packets have these sizes" {
+  largest = Settings { ..sensor, batch_size: 4_294_967_295 }
+  expect Link(Settings { ..largest, bit_budget: 64 }).packet_size() == 17_179_869_206
+  expect Link(Settings { ..largest, bit_budget: 6 }).packet_size() == 1_610_612_762
 }
 
 test "links that the limit of a quarter doesn't narrow have these widths and bytes" {
@@ -56,4 +63,20 @@ test "a scan is every part's row, and then every part's column" {
 test "a scan of 10,000 channels is 16 packets and 20,448 bytes" {
   packets = ScanLink(boilers(10_000, 1400)).encode(0, List.filled(10_000, 81.3))
   expect packets.size == 16 and packets.sum(bytes => bytes.size) == 20_448
+}
+
+test "a name is its bytes in UTF-8, so two ways to write an accent are two names" {
+  (composed, decomposed) = ("d\u{e9}bit", "de\u{301}bit")
+  packets = ScanLink(named([composed])).encode(7, [20.0])
+  expect packets.map(bytes => codec.hex(bytes)) == [
+    "020000000000db47964007000000000000008ef2ce5c00002194f74333",
+    "020100000000db47964007000000000000008ef2ce5c000022eec65c9a",
+  ]
+
+  receiver = scan_receiver_of(named([composed]), packets)
+  expect receiver.reading(7, composed).text(2) == "19.87 to 20.02"
+  expect receiver.reading(7, decomposed) fails UnknownChannel { name } and name == decomposed
+
+  var other = scan_receiver_of(named([decomposed]), [])
+  expect other.receive(packets[0]) fails :other_settings
 }

@@ -128,6 +128,17 @@ test "a batch is accepted however far it is from those that were forgotten" {
   }
 }
 
+test "the largest number is still heard when all those before it are forgotten" {
+  var ends = Ends(each(Kind.all))
+  last = u64.max_value()
+  ends.forget_before(last)
+  for bytes in ends.encode(last, 20.0) { expect ends.receive(bytes) == last }
+  expect ends.reading(last).text(2) == "19.87 to 20.02"
+  for bytes in ends.encode(last - 1, 20.0) {
+    expect ends.receive(bytes) fails :too_late(found) and found == last - 1
+  }
+}
+
 test "halves of two batches with one number aren't combined" {
   link = Link(batches_of_four)
   var receiver = receiver_of(link, [link.encode(0, temperatures).row])

@@ -2,10 +2,11 @@
 
 import crc
 import oneway { Channel, Link, Receiver, ScanLink, ScanSettings, Settings, stream_of }
+import ./support/ends { Side }
 import ./support/fixtures {
-  batches_of_four, boiler, boilers, plant, plant_with, sensor, temperatures,
+  batches_of_four, boiler, boilers, named, plant, plant_with, scan_7, sensor, temperatures,
 }
-import ./support/helpers { receiver_of, scan_receiver_of }
+import ./support/helpers { flipped, packet_on, receiver_of, scan_receiver_of }
 
 test "a packet for another receiver is refused" {
   var receiver = Receiver(Link(batches_of_four))
@@ -80,10 +81,6 @@ test "a payload of the wrong size is refused, even with a good checksum" {
   expect receiver.receive(forged) fails :damaged
 }
 
-fn named(names: [Str]) -> ScanSettings {
-  ScanSettings { ..plant, channels: names.map(name => Channel { ..boiler, name }) }
-}
-
 test "every packet is refused if its sender's list differs anywhere" {
   (sender, ours) = each(
     (ScanSettings { ..plant, packet_limit: 1400 }, plant),
@@ -127,4 +124,42 @@ test "each kind of receiver refuses the other's packets, and both kinds have a s
   }
 
   expect of_batches.readings(7) == [:missing] and of_scans.readings(7) == [:missing]
+}
+
+test "a batch with several faults is refused for its damage, stream, settings and then lateness" {
+  var receiver = Receiver(Link(sensor))
+  receiver.forget_before(8)
+  side = each(Side.all)
+  senders = [
+    Settings { ..sensor, high: 151.0, stream: 3 },
+    Settings { ..sensor, high: 151.0 },
+    sensor,
+  ]
+  sent = senders.map(settings => packet_on(side, Link(settings).encode(7, [20.0])))
+  expect receiver.receive(flipped(sent[0], 8 * sent[0].size - each(1..=8))) fails :damaged
+  expect receiver.receive(sent[0]) fails :other_stream(3)
+  expect receiver.receive(sent[1]) fails :other_settings
+  expect receiver.receive(sent[2]) fails :too_late(7)
+}
+
+test "a scan with several faults is refused for its damage, stream, settings and then lateness" {
+  var receiver = scan_receiver_of(plant, [])
+  receiver.forget_before(8)
+  which = each(0..4)
+  hotter = plant_with(0, Channel { ..boiler, high: 151.0 })
+  senders = [ScanSettings { ..hotter, stream: 3 }, hotter, plant]
+  sent = senders.map(settings => ScanLink(settings).encode(7, scan_7)[which])
+  expect receiver.receive(flipped(sent[0], 8 * sent[0].size - each(1..=8))) fails :damaged
+  expect receiver.receive(sent[0]) fails :other_stream(3)
+  expect receiver.receive(sent[1]) fails :other_settings
+  expect receiver.receive(sent[2]) fails :too_late(7)
+}
+
+test "only a scan's receiver looks at the stream of the other kind's packet" {
+  var of_batches = Receiver(Link(sensor)), of_scans = scan_receiver_of(plant, [])
+  sent = Link(Settings { ..sensor, stream: 3 }).encode(7, [20.0])
+  for bytes in [sent.row, sent.column] { expect of_scans.receive(bytes) fails :other_stream(3) }
+  for bytes in ScanLink(ScanSettings { ..plant, stream: 3 }).encode(7, scan_7) {
+    expect of_batches.receive(bytes) fails :unknown_version(2)
+  }
 }

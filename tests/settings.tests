@@ -13,6 +13,17 @@ test "bad settings are refused by name" {
   expect Link(Settings { ..small, batch_size: each(0, 1 << 32) }) fails :batch_size
 }
 
+test "a sensor's budget is blamed first, and then its batch size, loss and range" {
+  var settings = Settings { low: 0.0, high: 0.0, bit_budget: 5, expected_loss: 2.0, batch_size: 0 }
+  expect Link(settings) fails :bit_budget
+  settings.bit_budget = 16
+  expect Link(settings) fails :batch_size
+  settings.batch_size = 1
+  expect Link(settings) fails :expected_loss
+  settings.expected_loss = 0.01
+  expect Link(settings) fails :range
+}
+
 test "a budget that has room for only one cell is refused" {
   expect Link(Settings { ..batches_of_four, bit_budget: each(4, 5) }) fails :bit_budget
 }
@@ -58,6 +69,21 @@ test "names are compared exactly, and mustn't be empty or repeated" {
     ..boiler,
     name: each("Boiler", "boiler ", " "),
   })) succeeds
+}
+
+test "a plant's count, limit and loss are blamed before a channel's name, budget and range" {
+  var settings = ScanSettings { channels: [], expected_loss: 2.0, packet_limit: 31 }
+  expect ScanLink(settings) fails :channel_count
+  settings.channels.push(Channel { name: "", low: 0.0, high: 0.0, bit_budget: 5 })
+  expect ScanLink(settings) fails :packet_limit
+  settings.packet_limit = 32
+  expect ScanLink(settings) fails :expected_loss
+  settings.expected_loss = 0.01
+  expect ScanLink(settings) fails :name(0)
+  settings.channels[0].name = "boiler"
+  expect ScanLink(settings) fails :bit_budget(0)
+  settings.channels[0].bit_budget = 16
+  expect ScanLink(settings) fails :range(0)
 }
 
 test "the first channel that's wrong is the one reported, whatever is wrong with it" {

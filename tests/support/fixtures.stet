@@ -51,6 +51,10 @@ pub fn boilers(count: Size, packet_limit: Int) -> ScanSettings {
   ScanSettings { ..plant, channels, packet_limit }
 }
 
+pub fn named(names: [Str]) -> ScanSettings {
+  ScanSettings { ..plant, channels: names.map(name => Channel { ..boiler, name }) }
+}
+
 // Ordinary ranges and extreme ones.
 pub const ranges = [
   (0.0, 150.0),
