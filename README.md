@@ -12,7 +12,13 @@ Add it with `stet add PATH/TO/THIS/FOLDER plant/oneway`. A `Link` carries one se
 import plant/oneway { Link, Receiver, Settings }
 
 // Both ends need the same settings.
-const boiler = Settings { low: 0.0, high: 150.0, bit_budget: 16, expected_loss: 0.01, batch_size: 3 }
+const boiler = Settings {
+  low: 0.0,
+  high: 150.0,
+  bit_budget: 16,
+  expected_loss: 0.01,
+  batch_size: 3,
+}
 
 fn main() {
   // The sender turns batch 0 into two packets of bytes.

@@ -1,11 +1,11 @@
 import clock { FakeClock }
 import system { FakeLog, FakeStdout }
+import /tests/support/readme { is_in_readme }
 
-const readme: [u8] = embed "../README.md"
 const source: [u8] = embed "recent.stet"
 
 test "README.md has this example, and it prints what its comment says" {
-  expect readme.contains(source.replace("import oneway", "import plant/oneway"))
+  expect is_in_readme(source)
 
   var stdout = FakeStdout.new()
   code = with Console = edit stdout, Log = FakeLog.new() { main() }

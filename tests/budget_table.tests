@@ -3,13 +3,12 @@
 import oneway { Interval, Link, Settings }
 import ./support/fixtures { sensor }
 import ./support/helpers { each_way, interval_of, size_of }
-
-const readme: [u8] = embed "../README.md"
+import ./support/readme { readme_bytes }
 
 data Row { expected_loss: F64, widest_rough: F64 }
 
 fn table_rows() -> List<Row> {
-  text = readme.utf8() else panic("it's text")
+  text = readme_bytes.utf8() else panic("it's text")
   lines = text.cut_text("| Rough interval, at most |\n|-|-|-|-|\n").1 else panic("it has the table")
   lines.cut_text("\n\n").0.lines().map(line => {
     cells = line.split('|').filter_map(cell => cell.trim().trim_suffix("%").to_float())
