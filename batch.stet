@@ -8,7 +8,7 @@ import ./packet { Refusal }
 import ./reading { Reading }
 
 // One packet's account of a batch, with an index for each reading.
-pub data Description { side: Side, batch_checksum: u32, indexes: List<u32> }
+pub data Description { side: Side, content_checksum: u32, indexes: List<u32> }
 
 // It doesn't record which description came first, so the order can't affect a reading.
 pub type Batch { pub readonly checksum: u32, rows: List<u32>?, columns: List<u32>? }
@@ -46,7 +46,7 @@ pub spec fn Batch.indexes(self, side: Side) -> List<u32>? {
 }
 
 pub spec fn Batch.holds(self, description: Description) -> Bool {
-  @indexes(description.side) == description.indexes and @checksum == description.batch_checksum
+  @indexes(description.side) == description.indexes and @checksum == description.content_checksum
 }
 
 // Whether each of its indexes is one that some value has.
@@ -57,7 +57,7 @@ pub spec fn Description.is_possible(self, coders: any Coders) -> Bool {
 
 // Whether a description could come from the same values as those that the batch has.
 pub spec fn Batch.agrees_with(self, coders: any Coders, description: Description) -> Bool {
-  if description.batch_checksum != @checksum { return false }
+  if description.content_checksum != @checksum { return false }
   if @indexes(description.side) is some(known) { return known == description.indexes }
   rows = @rows else description.indexes
   columns = @columns else description.indexes
@@ -80,14 +80,14 @@ internal fn Batch.new(coders: any Coders, take description: Description) -> Batc
   claim if succeeds { result.holds(old description) }
   claim if succeeds { result.indexes((old description.side).other()) is none }
 
-  Description { side, batch_checksum, indexes } = take description
+  Description { side, content_checksum, indexes } = take description
   for i, index in indexes {
     if not coders.at(i).is_index(side, index) { fail :damaged }
   }
 
   match side {
-    :row => Batch { checksum: batch_checksum, rows: indexes, columns: none }
-    :column => Batch { checksum: batch_checksum, rows: none, columns: indexes }
+    :row => Batch { checksum: content_checksum, rows: indexes, columns: none }
+    :column => Batch { checksum: content_checksum, rows: none, columns: indexes }
   }
 }
 
@@ -106,8 +106,8 @@ internal fn Batch.add(edit self, coders: any Coders, take description: Descripti
     @reading(coders, size, i).refines((old self).reading(coders, size, i))
   }
 
-  Description { side, batch_checksum, indexes } = take description
-  if batch_checksum != @checksum { fail :conflict }
+  Description { side, content_checksum, indexes } = take description
+  if content_checksum != @checksum { fail :conflict }
   match (side, @rows, @columns) {
     (:row, some(known), _) | (:column, _, some(known)) => if indexes != known { fail :conflict }
     (:row, none, some(columns)) => {
@@ -182,7 +182,7 @@ pub proof fn genuine_is_welcome(coders: any Coders, description: Description, va
   claim every known: Batch {
     if known.is_valid(coders, values.size)
         and known.is_of(coders, values)
-        and known.checksum == description.batch_checksum {
+        and known.checksum == description.content_checksum {
       known.agrees_with(coders, description)
     }
   }

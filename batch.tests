@@ -3,7 +3,7 @@ import ./scale { Interval }
 
 // These describe a value in cell 9, and one that was above the range.
 fn described(side: Side) -> Description {
-  Description { side, batch_checksum: 99, indexes: if side == :row { [2, 14] } else { [3, 14] } }
+  Description { side, content_checksum: 99, indexes: if side == :row { [2, 14] } else { [3, 14] } }
 }
 
 test "a second description sharpens the readings, and a duplicate changes nothing" {
@@ -31,7 +31,7 @@ test "a description that disagrees with an earlier one is refused" {
     Description { ..described(:row), indexes: [3, 14] },
     Description { ..described(:column), indexes: [9, 14] },
     Description { ..described(:column), indexes: [3, 13] },
-    Description { ..described(:column), batch_checksum: 98 },
+    Description { ..described(:column), content_checksum: 98 },
   )
 
   expect batch.add(coder, wrong) fails :conflict

@@ -125,7 +125,7 @@ internal spec fn Link.owns(self, bytes: [u8]) -> Bool {
 // Whether the bytes are this link's packet for one side of a batch with these values.
 internal spec fn Link.describes(self, bytes: [u8], batch: u64, side: Side, values: [F64]) -> Bool {
   @owns(bytes)
-    and header_of(bytes).batch == batch
+    and header_of(bytes).number == batch
     and header_of(bytes).side == side
     and values.size == @batch_size
     and every i in 0..values.size {
@@ -138,7 +138,7 @@ spec fn Packets.are_tied(self) -> Bool {
   require @row.size >= 26, @column.size >= 26
 
   checksum = crc.crc32c_of(crc.crc32c_of(0, payload_of(@row)), payload_of(@column))
-  header_of(@row).batch_checksum == checksum and header_of(@column).batch_checksum == checksum
+  header_of(@row).content_checksum == checksum and header_of(@column).content_checksum == checksum
 }
 
 // Returns the two packets that describe a batch. Each batch of a stream needs its own number. To
@@ -164,8 +164,8 @@ pub fn Link.encode(self, batch: u64, values: [F64]) -> Packets fails WrongBatchS
     side: :row,
     stream: @stream,
     settings_checksum: @settings_checksum,
-    batch,
-    batch_checksum: crc.crc32c(crc.crc32c(0, packed_rows), packed_columns),
+    number: batch,
+    content_checksum: crc.crc32c(crc.crc32c(0, packed_rows), packed_columns),
   }
 
   Packets {

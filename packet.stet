@@ -1,17 +1,16 @@
 // The frame around one description of a batch, or of one part of a scan. Numbers are little-endian.
 //
 //   1 byte    the format's version, which is 1 for a single sensor and 2 for a scan
-//   1 byte    0 if the packet has the batch's rows, or 1 if it has its columns
+//   1 byte    0 if the packet has rows, or 1 if it has columns
 //   4 bytes   the stream
 //   4 bytes   a checksum of the settings that give the indexes their meaning
-//   8 bytes   the batch's number
-//   4 bytes   a checksum of the batch's packed rows and then its packed columns
+//   8 bytes   the batch's or the scan's number
+//   4 bytes   a checksum of all of its packed rows and then all of its packed columns
 //   2 bytes   in version 2 only, the part's number, from 0
 //   the rest  the packed indexes
 //   4 bytes   a checksum of all the bytes before it
 //
-// In version 2, the batch is the whole scan, so its checksum covers every part's rows and then
-// every part's columns. Each checksum is a CRC-32C.
+// Each checksum is a CRC-32C.
 
 must not panic
 
@@ -57,9 +56,10 @@ pub data Header {
   side: Side,
   stream: u32,
   settings_checksum: u32,
-  batch: u64,
-  // Both packets of a batch have this, so halves of different batches aren't taken for a pair.
-  batch_checksum: u32,
+  // The batch's number, or the scan's.
+  number: u64,
+  // This covers every row and column of the batch or scan, so two with one number aren't mixed.
+  content_checksum: u32,
   // Only a scan's packets have one.
   part: u16? = none,
 }
@@ -84,8 +84,8 @@ pub spec fn header_of(packet: [u8]) -> Header {
     side: if packet[1] == 0 { :row } else { :column },
     stream: packet.load_le32(2),
     settings_checksum: packet.load_le32(6),
-    batch: packet.load_le64(10),
-    batch_checksum: packet.load_le32(18),
+    number: packet.load_le64(10),
+    content_checksum: packet.load_le32(18),
     part: if has_part(packet) { packet.load_le16(22) } else { none },
   }
 }
@@ -109,8 +109,8 @@ pub fn write(header: Header, payload: [u8]) -> List<u8> {
   packet.extend([version, u8(Int(header.side))])
   packet.put_le32(header.stream)
   packet.put_le32(header.settings_checksum)
-  packet.put_le64(header.batch)
-  packet.put_le32(header.batch_checksum)
+  packet.put_le64(header.number)
+  packet.put_le32(header.content_checksum)
   if header.part is some(number) { packet.put_le16(number) }
   packet.extend(payload)
   packet.put_le32(crc.crc32c(0, packet))
@@ -133,8 +133,8 @@ pub fn read(packet: [u8], newest: Version = batch_version) -> (Header, [u8]) fai
     side: Side.all.get(packet[1]) else fail :damaged,
     stream: packet.load_le32(2),
     settings_checksum: packet.load_le32(6),
-    batch: packet.load_le64(10),
-    batch_checksum: packet.load_le32(18),
+    number: packet.load_le64(10),
+    content_checksum: packet.load_le32(18),
   }
 
   if packet[0] == batch_version { return (header, packet[header_size..end]) }

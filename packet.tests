@@ -5,8 +5,8 @@ fn sample() -> List<u8> {
     side: :column,
     stream: 7,
     settings_checksum: 0x1122_3344,
-    batch: 258,
-    batch_checksum: 0xaabb_ccdd,
+    number: 258,
+    content_checksum: 0xaabb_ccdd,
   }
 
   write(header, [0x5a])

@@ -51,7 +51,7 @@ pub type Event = arrives(List<u8>) | forgets_before(u64)
 
 // Whether the bytes have good checksums, and are labeled as this batch of this link.
 spec fn passes_for(bytes: [u8], link: Link, number: u64) -> Bool {
-  link.owns(bytes) and header_of(bytes).batch == number
+  link.owns(bytes) and header_of(bytes).number == number
 }
 
 // Whether the batch isn't forgotten, and only its own two packets pass for it. Any other bytes may
@@ -99,7 +99,7 @@ pub fn readings_after(link: Link, number: u64, values: [F64], events: [Event]) -
   var receiver = Receiver(link)
   for at, event in events {
     invariant identical(receiver.link, link) and receiver.first_kept <= number
-    invariant receiver.is_true_to(number, values, header_of(sent.row).batch_checksum)
+    invariant receiver.is_true_to(number, values, header_of(sent.row).content_checksum)
     invariant receiver.has_side(number, :row) == has_arrived(events[..at], sent.row)
     invariant receiver.has_side(number, :column) == has_arrived(events[..at], sent.column)
 

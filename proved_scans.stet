@@ -4,7 +4,7 @@ part of proved
 
 // Whether the bytes have good checksums, and are labeled as a part of this scan of this link.
 spec fn passes_for_scan(bytes: [u8], link: ScanLink, number: u64) -> Bool {
-  link.owns(bytes) and header_of(bytes).batch == number
+  link.owns(bytes) and header_of(bytes).number == number
 }
 
 // Whether the scan isn't forgotten, and only its own packets pass for it. Any other bytes may
@@ -66,7 +66,7 @@ pub fn channel_after(
   var receiver = ScanReceiver(link)
   for at, event in events {
     invariant identical(receiver.link, link) and receiver.first_kept <= number
-    invariant receiver.is_true_to(number, values, header_of(sent[0]).batch_checksum)
+    invariant receiver.is_true_to(number, values, header_of(sent[0]).content_checksum)
     invariant receiver.has_side(number, part, :row) == has_arrived(events[..at], row)
     invariant receiver.has_side(number, part, :column) == has_arrived(events[..at], column)
 
@@ -80,7 +80,7 @@ pub fn channel_after(
     }
   }
 
-  proof stored_is_decoded(receiver, number, values, header_of(sent[0]).batch_checksum, position)
+  proof stored_is_decoded(receiver, number, values, header_of(sent[0]).content_checksum, position)
   receiver.readings(number)[position]
 }
 

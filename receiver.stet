@@ -53,9 +53,9 @@ internal spec fn Receiver.is_true_to(self, number: u64, values: [F64], checksum:
 internal spec fn Receiver.awaits(self, bytes: [u8], values: [F64]) -> Bool {
   if not @link.owns(bytes) { return false }
   header = header_of(bytes)
-  @link.describes(bytes, header.batch, header.side, values)
-    and header.batch >= @first_kept
-    and @is_true_to(header.batch, values, header.batch_checksum)
+  @link.describes(bytes, header.number, header.side, values)
+    and header.number >= @first_kept
+    and @is_true_to(header.number, values, header.content_checksum)
 }
 
 // What's known of one reading.
@@ -75,7 +75,7 @@ pub fn Receiver.receive(edit self, bytes: [u8]) -> u64 fails Refusal {
   }
 
   // Only an undamaged packet with this receiver's stream and settings is ever accepted.
-  claim if succeeds { @link.owns(bytes) and result == header_of(bytes).batch }
+  claim if succeeds { @link.owns(bytes) and result == header_of(bytes).number }
   claim if succeeds { @has_heard(result) and result >= @first_kept }
   claim if succeeds {
     every side: Side {
@@ -86,11 +86,11 @@ pub fn Receiver.receive(edit self, bytes: [u8]) -> u64 fails Refusal {
 
   // Packets whose batch checksums differ are never combined.
   claim if succeeds and (old @batches).get(result) is some(earlier) {
-    earlier.checksum == header_of(bytes).batch_checksum
+    earlier.checksum == header_of(bytes).content_checksum
   }
 
   claim if succeeds {
-    @batches.get(result) is some(stored) and stored.checksum == header_of(bytes).batch_checksum
+    @batches.get(result) is some(stored) and stored.checksum == header_of(bytes).content_checksum
   }
 
   // A genuine packet is always accepted, and is stored as it was sent.
@@ -130,7 +130,7 @@ pub fn Receiver.receive(edit self, bytes: [u8]) -> u64 fails Refusal {
 spec fn carries(link: Link, bytes: [u8], description: Description) -> Bool {
   link.owns(bytes)
     and description.side == header_of(bytes).side
-    and description.batch_checksum == header_of(bytes).batch_checksum
+    and description.content_checksum == header_of(bytes).content_checksum
     and description.indexes.size == link.batch_size
     and every i, index in description.indexes {
       index == index_at(payload_of(bytes), link.coder.bits, i)
@@ -141,7 +141,7 @@ spec fn carries(link: Link, bytes: [u8], description: Description) -> Bool {
 fn open_packet(link: Link, bytes: [u8]) -> (u64, Description) fails Refusal {
   claim succeeds == link.owns(bytes)
   claim if succeeds {
-    result.0 == header_of(bytes).batch and carries(link, bytes, result.1)
+    result.0 == header_of(bytes).number and carries(link, bytes, result.1)
   }
 
   (header, payload) = packet.read(bytes)
@@ -149,7 +149,10 @@ fn open_packet(link: Link, bytes: [u8]) -> (u64, Description) fails Refusal {
   if header.settings_checksum != link.settings_checksum { fail :other_settings }
   if payload.size != packed_size(link.batch_size, link.coder.bits) { fail :damaged }
   indexes = unpack(payload, link.batch_size, link.coder.bits)
-  (header.batch, Description { side: header.side, batch_checksum: header.batch_checksum, indexes })
+  (
+    header.number,
+    Description { side: header.side, content_checksum: header.content_checksum, indexes },
+  )
 }
 
 // Returns what's known so far of each reading in a batch.

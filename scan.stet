@@ -53,7 +53,7 @@ internal fn Scan.new(layout: [Part], part: u16, take description: Description) -
     fails Refusal {
   proved require part < layout.size, description.indexes.size == layout[part].coders.size
 
-  var started = Scan { checksum: description.batch_checksum, parts: Map() }
+  var started = Scan { checksum: description.content_checksum, parts: Map() }
   started.add(layout, part, description)
   started
 }
@@ -65,7 +65,7 @@ internal fn Scan.add(edit self, layout: [Part], part: u16, take description: Des
   proved require part < layout.size, description.indexes.size == layout[part].coders.size
 
   claim @is_valid(layout), @checksum == old @checksum
-  claim if old description.batch_checksum != @checksum { fails :conflict }
+  claim if old description.content_checksum != @checksum { fails :conflict }
   claim if fails { identical(self, old self) }
   claim every other: u16 {
     other == part or @parts.get(other) == (old @parts).get(other)
@@ -81,7 +81,7 @@ internal fn Scan.add(edit self, layout: [Part], part: u16, take description: Des
   claim every values: List<F64> {
     if (old self).is_of(layout, values)
         and is_made_from(old description, layout[part], values)
-        and old description.batch_checksum == @checksum {
+        and old description.content_checksum == @checksum {
       succeeds and @is_of(layout, values)
     }
   }
@@ -91,7 +91,7 @@ internal fn Scan.add(edit self, layout: [Part], part: u16, take description: Des
   }
 
   // This tells another scan with the same number apart, even in a part that hasn't arrived yet.
-  if description.batch_checksum != @checksum { fail :conflict }
+  if description.content_checksum != @checksum { fail :conflict }
   if edit @parts.get(part) is some(known) {
     known.add(layout[part], description)
   } else {

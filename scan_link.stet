@@ -224,9 +224,9 @@ internal spec fn ScanLink.owns(self, bytes: [u8]) -> Bool {
   is_well_formed(bytes)
     and header_of(bytes).stream == @stream
     and header_of(bytes).settings_checksum == @settings_checksum
-    and header_of(bytes).part is some(number)
-    and number < @layout.size
-    and bytes.size == @layout[number].packet_size()
+    and header_of(bytes).part is some(part_number)
+    and part_number < @layout.size
+    and bytes.size == @layout[part_number].packet_size()
 }
 
 // Whether the bytes are this link's packet for one side of one part of a scan with these values.
@@ -239,9 +239,9 @@ internal spec fn ScanLink.describes(
   values: [F64],
 ) -> Bool {
   @owns(bytes)
-    and header_of(bytes).batch == scan
-    and header_of(bytes).part is some(number)
-    and number == part
+    and header_of(bytes).number == scan
+    and header_of(bytes).part is some(part_number)
+    and part_number == part
     and header_of(bytes).side == side
     and values.size == @positions.size
     and is_payload(payload_of(bytes), @layout[part], side, values)
@@ -271,7 +271,7 @@ pub fn ScanLink.encode(self, scan: u64, values: [F64]) -> List<List<u8>> fails W
 
   claim if succeeds {
     every bytes in result {
-      @owns(bytes) and header_of(bytes).batch_checksum == header_of(result[0]).batch_checksum
+      @owns(bytes) and header_of(bytes).content_checksum == header_of(result[0]).content_checksum
     }
   }
 
@@ -294,8 +294,8 @@ pub fn ScanLink.encode(self, scan: u64, values: [F64]) -> List<List<u8>> fails W
     side: :row,
     stream: @stream,
     settings_checksum: @settings_checksum,
-    batch: scan,
-    batch_checksum: checksum_all(checksum_all(0, rows), columns),
+    number: scan,
+    content_checksum: checksum_all(checksum_all(0, rows), columns),
   }
 
   write_parts(header, rows) + write_parts(Header { ..header, side: :column }, columns)

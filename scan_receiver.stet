@@ -50,9 +50,9 @@ internal spec fn ScanReceiver.awaits(self, bytes: [u8], values: [F64]) -> Bool {
   if not @link.owns(bytes) { return false }
   header = header_of(bytes)
   header.part is some(part)
-    and @link.describes(bytes, header.batch, part, header.side, values)
-    and header.batch >= @first_kept
-    and @is_true_to(header.batch, values, header.batch_checksum)
+    and @link.describes(bytes, header.number, part, header.side, values)
+    and header.number >= @first_kept
+    and @is_true_to(header.number, values, header.content_checksum)
 }
 
 // What's known of one of a part's channels.
@@ -70,7 +70,7 @@ pub fn ScanReceiver.receive(edit self, bytes: [u8]) -> u64 fails Refusal {
 
   // Only an undamaged packet with this receiver's stream and settings is ever accepted.
   claim if succeeds {
-    @link.owns(bytes) and result == header_of(bytes).batch >= @first_kept
+    @link.owns(bytes) and result == header_of(bytes).number >= @first_kept
   }
 
   // It changes just its own part of its own scan.
@@ -93,11 +93,11 @@ pub fn ScanReceiver.receive(edit self, bytes: [u8]) -> u64 fails Refusal {
 
   // The first packet of a scan sets its checksum, and one of any part that differs is a conflict.
   claim if succeeds {
-    @scans.get(result) is some(stored) and stored.checksum == header_of(bytes).batch_checksum
+    @scans.get(result) is some(stored) and stored.checksum == header_of(bytes).content_checksum
   }
 
-  claim if @link.owns(bytes) and (old @scans).get(header_of(bytes).batch) is some(earlier) {
-    if earlier.checksum != header_of(bytes).batch_checksum { fails :conflict }
+  claim if @link.owns(bytes) and (old @scans).get(header_of(bytes).number) is some(earlier) {
+    if earlier.checksum != header_of(bytes).content_checksum { fails :conflict }
   }
 
   // A genuine packet is always accepted, and is stored as it was sent.
@@ -131,7 +131,7 @@ spec fn carries(link: ScanLink, bytes: [u8], part: u16, description: Description
   link.owns(bytes)
     and part == header_of(bytes).part
     and description.side == header_of(bytes).side
-    and description.batch_checksum == header_of(bytes).batch_checksum
+    and description.content_checksum == header_of(bytes).content_checksum
     and description.indexes.size == link.layout[part].coders.size
     and every i, index in description.indexes {
       index == link.layout[part].index_at(payload_of(bytes), i)
@@ -142,7 +142,7 @@ spec fn carries(link: ScanLink, bytes: [u8], part: u16, description: Description
 fn open_packet(link: ScanLink, bytes: [u8]) -> (u64, u16, Description) fails Refusal {
   claim succeeds == link.owns(bytes)
   claim if succeeds {
-    result.0 == header_of(bytes).batch and carries(link, bytes, result.1, result.2)
+    result.0 == header_of(bytes).number and carries(link, bytes, result.1, result.2)
   }
 
   (header, payload) = packet.read(bytes, scan_version)
@@ -152,8 +152,13 @@ fn open_packet(link: ScanLink, bytes: [u8]) -> (u64, u16, Description) fails Ref
   part = link.layout.get(part_number) else fail :damaged
   if bytes.size != part.packet_size() { fail :damaged }
   indexes = part.unpack(payload)
-  description = Description { side: header.side, batch_checksum: header.batch_checksum, indexes }
-  (header.batch, part_number, description)
+  description = Description {
+    side: header.side,
+    content_checksum: header.content_checksum,
+    indexes,
+  }
+
+  (header.number, part_number, description)
 }
 
 // Returns what has arrived of one part of a scan, or none if neither of its packets has.

@@ -22,7 +22,7 @@ test "a packet that's damaged, or for another stream, is refused" {
 
 test "a packet that no sender could make is refused, and doesn't take its scan's number" {
   packets = ScanLink(plant).encode(7, scan_7)
-  header = Header { ..packet.read(packets[1], scan_version).0, batch_checksum: 1 }
+  header = Header { ..packet.read(packets[1], scan_version).0, content_checksum: 1 }
   forged = each(
     packet.write(Header { ..header, part: 2 }, [0, 0]),
     packet.write(header, [0]),
