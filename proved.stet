@@ -3,7 +3,7 @@
 
 part proved_scans
 
-import ./batch { Batch, Description }
+import ./heard { Heard, Description }
 import ./coder { Coder, either_reports_value }
 import ./link { Link, Packets, Settings }
 import ./packet { changed_byte_shows, header_of }
@@ -13,15 +13,15 @@ import ./scan_link { ScanLink, ScanSettings }
 import ./scan_receiver { ScanReceiver }
 
 // Returns none if either description is refused.
-fn merged(coder: Coder, first: Description, second: Description) -> Batch? {
+fn merged(coder: Coder, first: Description, second: Description) -> Heard? {
   require first.indexes.size == second.indexes.size
 
-  var both = Batch(coder, first) catch _ { return none }
+  var both = Heard(coder, first) catch _ { return none }
   both.add(coder, second) catch _ { return none }
   both
 }
 
-// Two descriptions give the same batch in either order, or else one is refused in either order.
+// Two descriptions give the same result in either order, or else one is refused in either order.
 pub fn order_is_ignored(coder: Coder, a: Description, b: Description) -> Bool {
   require a.indexes.size == b.indexes.size
 
@@ -36,7 +36,7 @@ pub fn duplicates_are_ignored(coder: Coder, a: Description, b: Description) -> B
 
   claim result
 
-  alone = Batch(coder, a) catch _ { return true }
+  alone = Heard(coder, a) catch _ { return true }
   if merged(coder, a, a) != alone { return false }
   both = merged(coder, a, b) else return true
   var repeated = copy both

@@ -103,7 +103,7 @@ proof fn stored_is_decoded(
   claim identical(receiver.readings(number)[position], expected)
 
   prove identical(
-    receiver.known_of(number, part, position - receiver.link.layout[part].first),
+    receiver.known_reading(number, part, position - receiver.link.layout[part].first),
     expected,
   )
 }

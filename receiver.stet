@@ -4,7 +4,7 @@ must only panic explicitly
 
 import sorted { SortedMap }
 import ./band { Side }
-import ./batch { Batch, Description, genuine_is_welcome }
+import ./heard { Heard, Description, genuine_is_welcome }
 import ./link { Link }
 import ./packet { Refusal, header_of, payload_of }
 import ./packing { index_at, packed_size, unpack }
@@ -20,7 +20,7 @@ pub Forgotten is Shown {
 
 pub type Receiver {
   internal readonly link: Link,
-  batches: SortedMap<u64, Batch>,
+  batches: SortedMap<u64, Heard>,
   internal readonly first_kept: u64 = 0,
 }
   claim @batches.is_valid()
@@ -59,11 +59,11 @@ internal spec fn Receiver.awaits(self, bytes: [u8], values: [F64]) -> Bool {
 }
 
 // What's known of one reading.
-spec fn Receiver.reading(self, number: u64, i: Int) -> Reading {
+spec fn Receiver.known_reading(self, number: u64, i: Int) -> Reading {
   require 0 <= i < @link.batch_size
 
   known = @batches.get(number) else return :missing
-  known.reading(@link.coder, @link.batch_size, i)
+  known.known_reading(@link.coder, @link.batch_size, i)
 }
 
 // Takes in a packet, and returns the number of its batch. A duplicate is accepted, and changes
@@ -84,7 +84,7 @@ pub fn Receiver.receive(edit self, bytes: [u8]) -> u64 fails Refusal {
     }
   }
 
-  // Packets whose batch checksums differ are never combined.
+  // Packets whose content checksums differ are never combined.
   claim if succeeds and (old @batches).get(result) is some(earlier) {
     earlier.checksum == header_of(bytes).content_checksum
   }
@@ -99,7 +99,9 @@ pub fn Receiver.receive(edit self, bytes: [u8]) -> u64 fails Refusal {
   }
 
   claim every number: u64 {
-    every i in 0..@link.batch_size { @reading(number, i).refines((old self).reading(number, i)) }
+    every i in 0..@link.batch_size {
+      @known_reading(number, i).refines((old self).known_reading(number, i))
+    }
   }
 
   (number, description) = open_packet(@link, bytes)
@@ -120,7 +122,7 @@ pub fn Receiver.receive(edit self, bytes: [u8]) -> u64 fails Refusal {
   if edit @batches.get(number) is some(known) {
     known.add(@link.coder, description)
   } else {
-    _ = @batches.put(number, Batch(@link.coder, description))
+    _ = @batches.put(number, Heard(@link.coder, description))
   }
 
   number
@@ -160,7 +162,7 @@ pub fn Receiver.readings(self, number: u64) -> List<Reading> fails Forgotten {
   claim fails == (number < @first_kept)
   claim if succeeds {
     result.size == @link.batch_size
-      and every i in 0..result.size { identical(result[i], @reading(number, i)) }
+      and every i in 0..result.size { identical(result[i], @known_reading(number, i)) }
       and every reported in result { (reported is :missing) == not @has_heard(number) }
   }
 

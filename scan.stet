@@ -3,14 +3,14 @@
 must only panic explicitly
 
 import ./band { Side }
-import ./batch { Batch, Description }
+import ./heard { Heard, Description }
 import ./coder { Coders }
 import ./packet { Refusal }
 import ./reading { Reading }
 import ./scan_part { Part }
 
-// Each part is a Batch, under its number. One that hasn't been heard from takes no memory.
-pub type Scan { pub readonly checksum: u32, pub readonly parts: Map<u16, Batch> }
+// Each part is kept under its number. One that hasn't been heard from takes no memory.
+pub type Scan { pub readonly checksum: u32, pub readonly parts: Map<u16, Heard> }
 
 // Whether each part that it has can be decoded, and came with the scan's checksum.
 pub spec fn Scan.is_valid(self, layout: [Part]) -> Bool {
@@ -35,11 +35,11 @@ pub spec fn Scan.has_side(self, part: u16, side: Side) -> Bool {
 }
 
 // What's known of one of a part's channels.
-pub spec fn Scan.reading(self, layout: [Part], part: u16, i: Int) -> Reading {
+pub spec fn Scan.known_reading(self, layout: [Part], part: u16, i: Int) -> Reading {
   require @is_valid(layout), part < layout.size, 0 <= i < layout[part].coders.size
 
   known = @parts.get(part) else return :missing
-  known.reading(layout[part], layout[part].coders.size, i)
+  known.known_reading(layout[part], layout[part].coders.size, i)
 }
 
 // Whether a description is of one part of a scan with these values.
@@ -87,7 +87,7 @@ internal fn Scan.add(edit self, layout: [Part], part: u16, take description: Des
   }
 
   claim every i in 0..layout[part].coders.size {
-    @reading(layout, part, i).refines((old self).reading(layout, part, i))
+    @known_reading(layout, part, i).refines((old self).known_reading(layout, part, i))
   }
 
   // This tells another scan with the same number apart, even in a part that hasn't arrived yet.
@@ -95,6 +95,6 @@ internal fn Scan.add(edit self, layout: [Part], part: u16, take description: Des
   if edit @parts.get(part) is some(known) {
     known.add(layout[part], description)
   } else {
-    @parts[part] = Batch(layout[part], description)
+    @parts[part] = Heard(layout[part], description)
   }
 }

@@ -4,7 +4,7 @@ must only panic explicitly
 
 import sorted { SortedMap }
 import ./band { Side }
-import ./batch { Batch, Description }
+import ./heard { Heard, Description }
 import ./packet { Refusal, header_of, payload_of, scan_version }
 import ./reading { Reading }
 import ./receiver { Forgotten }
@@ -56,11 +56,11 @@ internal spec fn ScanReceiver.awaits(self, bytes: [u8], values: [F64]) -> Bool {
 }
 
 // What's known of one of a part's channels.
-internal spec fn ScanReceiver.known_of(self, number: u64, part: u16, i: Int) -> Reading {
+internal spec fn ScanReceiver.known_reading(self, number: u64, part: u16, i: Int) -> Reading {
   require part < @link.layout.size, 0 <= i < @link.layout[part].coders.size
 
   known = @scans.get(number) else return :missing
-  known.reading(@link.layout, part, i)
+  known.known_reading(@link.layout, part, i)
 }
 
 // Takes in a packet, and returns the number of its scan. A duplicate is accepted, and changes
@@ -107,7 +107,7 @@ pub fn ScanReceiver.receive(edit self, bytes: [u8]) -> u64 fails Refusal {
 
   claim if succeeds and header_of(bytes).part is some(part) {
     every i in 0..@link.layout[part].coders.size {
-      @known_of(result, part, i).refines((old self).known_of(result, part, i))
+      @known_reading(result, part, i).refines((old self).known_reading(result, part, i))
     }
   }
 
@@ -162,7 +162,7 @@ fn open_packet(link: ScanLink, bytes: [u8]) -> (u64, u16, Description) fails Ref
 }
 
 // Returns what has arrived of one part of a scan, or none if neither of its packets has.
-fn ScanReceiver.arrived(self, number: u64, part: u16) -> read Batch? {
+fn ScanReceiver.arrived(self, number: u64, part: u16) -> read Heard? {
   (try @scans.get(number)).parts.get(part)
 }
 
@@ -173,7 +173,7 @@ spec fn ScanReceiver.is_report(self, readings: [Reading], number: u64, part_coun
   every part in 0..part_count {
     @link.layout[part].end() <= readings.size
       and every i in @link.layout[part].first..@link.layout[part].end() {
-        identical(readings[i], @known_of(number, u16(part), i - @link.layout[part].first))
+        identical(readings[i], @known_reading(number, u16(part), i - @link.layout[part].first))
       }
   }
 }

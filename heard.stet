@@ -7,14 +7,14 @@ import ./coder { Coders, pair_refines_either }
 import ./packet { Refusal }
 import ./reading { Reading }
 
-// One packet's account of a batch, with an index for each reading.
+// One packet's account of its batch or part, with an index for each reading.
 pub data Description { side: Side, content_checksum: u32, indexes: List<u32> }
 
 // It doesn't record which description came first, so the order can't affect a reading.
-pub type Batch { pub readonly checksum: u32, rows: List<u32>?, columns: List<u32>? }
+pub type Heard { pub readonly checksum: u32, rows: List<u32>?, columns: List<u32>? }
 
 // Whether it has a description, and each of that many readings can be decoded.
-pub spec fn Batch.is_valid(self, coders: any Coders, size: Int) -> Bool {
+pub spec fn Heard.is_valid(self, coders: any Coders, size: Int) -> Bool {
   if size > coders.capacity() { return false }
   match (@rows, @columns) {
     (some(rows), some(columns)) => rows.size == size
@@ -28,7 +28,7 @@ pub spec fn Batch.is_valid(self, coders: any Coders, size: Int) -> Bool {
   }
 }
 
-pub spec fn Batch.reading(self, coders: any Coders, size: Int, i: Int) -> Reading {
+pub spec fn Heard.known_reading(self, coders: any Coders, size: Int, i: Int) -> Reading {
   require @is_valid(coders, size), 0 <= i < size
 
   claim result is not :missing
@@ -41,11 +41,11 @@ pub spec fn Batch.reading(self, coders: any Coders, size: Int, i: Int) -> Readin
   }
 }
 
-pub spec fn Batch.indexes(self, side: Side) -> List<u32>? {
+pub spec fn Heard.indexes(self, side: Side) -> List<u32>? {
   if side == :row { @rows } else { @columns }
 }
 
-pub spec fn Batch.holds(self, description: Description) -> Bool {
+pub spec fn Heard.holds(self, description: Description) -> Bool {
   @indexes(description.side) == description.indexes and @checksum == description.content_checksum
 }
 
@@ -55,8 +55,8 @@ pub spec fn Description.is_possible(self, coders: any Coders) -> Bool {
     and every i, index in @indexes { coders.at(i).is_index(@side, index) }
 }
 
-// Whether a description could come from the same values as those that the batch has.
-pub spec fn Batch.agrees_with(self, coders: any Coders, description: Description) -> Bool {
+// Whether a description could come from the same values as those that were heard.
+pub spec fn Heard.agrees_with(self, coders: any Coders, description: Description) -> Bool {
   if description.content_checksum != @checksum { return false }
   if @indexes(description.side) is some(known) { return known == description.indexes }
   rows = @rows else description.indexes
@@ -66,13 +66,13 @@ pub spec fn Batch.agrees_with(self, coders: any Coders, description: Description
 }
 
 // Whether each description that it has was made from these values.
-pub spec fn Batch.is_of(self, coders: any Coders, values: [F64]) -> Bool {
+pub spec fn Heard.is_of(self, coders: any Coders, values: [F64]) -> Bool {
   (if @rows is some(rows) { coders.gives(rows, :row, values) } else { true })
     and (if @columns is some(columns) { coders.gives(columns, :column, values) } else { true })
 }
 
-// Starts a batch from the first of its descriptions to arrive.
-internal fn Batch.new(coders: any Coders, take description: Description) -> Batch fails Refusal {
+// Starts from the first description to arrive.
+internal fn Heard.new(coders: any Coders, take description: Description) -> Heard fails Refusal {
   proved require description.indexes.size <= coders.capacity()
 
   claim succeeds == (old description).is_possible(coders)
@@ -86,13 +86,13 @@ internal fn Batch.new(coders: any Coders, take description: Description) -> Batc
   }
 
   match side {
-    :row => Batch { checksum: content_checksum, rows: indexes, columns: none }
-    :column => Batch { checksum: content_checksum, rows: none, columns: indexes }
+    :row => Heard { checksum: content_checksum, rows: indexes, columns: none }
+    :column => Heard { checksum: content_checksum, rows: none, columns: indexes }
   }
 }
 
 // Adds a later description, which may be a duplicate.
-internal fn Batch.add(edit self, coders: any Coders, take description: Description) fails Refusal {
+internal fn Heard.add(edit self, coders: any Coders, take description: Description) fails Refusal {
   spec size = old description.indexes.size
   spec other_side = (old description.side).other()
 
@@ -103,7 +103,7 @@ internal fn Batch.add(edit self, coders: any Coders, take description: Descripti
   claim if succeeds { @holds(old description) } else { self == old self }
   claim @indexes(other_side) == (old self).indexes(other_side)
   claim every i in 0..size {
-    @reading(coders, size, i).refines((old self).reading(coders, size, i))
+    @known_reading(coders, size, i).refines((old self).known_reading(coders, size, i))
   }
 
   Description { side, content_checksum, indexes } = take description
@@ -122,7 +122,7 @@ internal fn Batch.add(edit self, coders: any Coders, take description: Descripti
   }
 
   prove every i in 0..size {
-    @reading(coders, size, i).refines((old self).reading(coders, size, i))
+    @known_reading(coders, size, i).refines((old self).known_reading(coders, size, i))
   } by {
     if (@rows, @columns) is (some(rows), some(columns)) {
       pair_refines_either(coders.at(i), Place { row: rows[i], column: columns[i] }, :row)
@@ -143,11 +143,11 @@ fn are_pairs(coders: any Coders, rows: [u32], columns: [u32]) -> Bool {
   true
 }
 
-internal fn Batch.readings(self, coders: any Coders, size: Size) -> List<Reading> {
+internal fn Heard.readings(self, coders: any Coders, size: Size) -> List<Reading> {
   proved require @is_valid(coders, size)
 
   claim result.size == size
-  claim every i in 0..size { identical(result[i], @reading(coders, size, i)) }
+  claim every i in 0..size { identical(result[i], @known_reading(coders, size, i)) }
 
   // Matching once is faster than calling `decode` for each reading.
   match (@rows, @columns) {
@@ -161,10 +161,10 @@ internal fn Batch.readings(self, coders: any Coders, size: Size) -> List<Reading
 }
 
 // Returns one of its readings, without decoding the others.
-internal fn Batch.decode(self, coders: any Coders, size: Size, i: Size) -> Reading {
+internal fn Heard.decode(self, coders: any Coders, size: Size, i: Size) -> Reading {
   proved require @is_valid(coders, size), i < size
 
-  claim identical(result, @reading(coders, size, i))
+  claim identical(result, @known_reading(coders, size, i))
 
   match (@rows, @columns) {
     (some(rows), some(columns)) => coders.at(i).decode_pair(rows[i], columns[i])
@@ -174,12 +174,12 @@ internal fn Batch.decode(self, coders: any Coders, size: Size, i: Size) -> Readi
   }
 }
 
-// A description of the values that a batch was made from can always start it or be added to it.
+// A genuine description can always be heard first, or be added to others of the same values.
 pub proof fn genuine_is_welcome(coders: any Coders, description: Description, values: [F64]) {
   require coders.gives(description.indexes, description.side, values)
 
   claim description.is_possible(coders)
-  claim every known: Batch {
+  claim every known: Heard {
     if known.is_valid(coders, values.size)
         and known.is_of(coders, values)
         and known.checksum == description.content_checksum {

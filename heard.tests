@@ -10,23 +10,23 @@ test "a second description sharpens the readings, and a duplicate changes nothin
   coder = small_coder()
   (first, second, low, high) =
     each((Side.row, Side.column, 4.0, 11.0), (Side.column, Side.row, 6.0, 13.0))
-  var batch = Batch(coder, described(first))
-  batch.add(coder, described(first))
-  expect batch.readings(coder, 2) == [:rough(Interval { low, high }), :above(44.0)]
+  var known = Heard(coder, described(first))
+  known.add(coder, described(first))
+  expect known.readings(coder, 2) == [:rough(Interval { low, high }), :above(44.0)]
 
   for side in [second, first, second] {
-    batch.add(coder, described(side))
-    expect batch.readings(coder, 2) == [:fine(Interval { low: 9.0, high: 10.0 }), :above(44.0)]
+    known.add(coder, described(side))
+    expect known.readings(coder, 2) == [:fine(Interval { low: 9.0, high: 10.0 }), :above(44.0)]
   }
 }
 
 test "an index that no value has is refused" {
-  expect Batch(small_coder(), Description { ..described(:row), indexes: [2, 12] }) fails :damaged
+  expect Heard(small_coder(), Description { ..described(:row), indexes: [2, 12] }) fails :damaged
 }
 
 test "a description that disagrees with an earlier one is refused" {
   coder = small_coder()
-  var batch = Batch(coder, described(:row))
+  var known = Heard(coder, described(:row))
   wrong = each(
     Description { ..described(:row), indexes: [3, 14] },
     Description { ..described(:column), indexes: [9, 14] },
@@ -34,6 +34,6 @@ test "a description that disagrees with an earlier one is refused" {
     Description { ..described(:column), content_checksum: 98 },
   )
 
-  expect batch.add(coder, wrong) fails :conflict
-  expect batch == Batch(coder, described(:row))
+  expect known.add(coder, wrong) fails :conflict
+  expect known == Heard(coder, described(:row))
 }
