@@ -48,5 +48,5 @@ pub fn stream_of(bytes: [u8]) -> u32 fails Refusal {
   claim succeeds == is_well_formed(bytes)
   claim if succeeds { result == header_of(bytes).stream }
 
-  packet.read(bytes, packet.scan_version).0.stream
+  packet.read(bytes, newest: packet.scan_version).0.stream
 }

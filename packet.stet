@@ -117,8 +117,8 @@ pub fn write(header: Header, payload: [u8]) -> List<u8> {
   packet
 }
 
-// Returns a packet's header and its payload. A caller that can use a scan's packets has to say so.
-pub fn read(packet: [u8], newest: Version = batch_version) -> (Header, [u8]) fails Refusal {
+// Returns a packet's header and its payload. A version after `newest` is refused as unknown.
+pub fn read(packet: [u8], newest: Version) -> (Header, [u8]) fails Refusal {
   claim succeeds == (is_well_formed(packet) and packet[0] <= newest)
   claim if not is_intact(packet) { fails :damaged }
   claim if succeeds {

@@ -13,7 +13,7 @@ fn sample() -> List<u8> {
 }
 
 fn long_sample(payload_size: Size) -> List<u8> {
-  write(read(sample()).0, List.filled_by(payload_size, i => u8.wrap(i * i / 7)))
+  write(read(sample(), batch_version).0, List.filled_by(payload_size, i => u8.wrap(i * i / 7)))
 }
 
 test "the format, worked by hand" {
@@ -31,28 +31,30 @@ test "reading undoes writing" (header: Header, payload: List<u8>) {
 
 test "a packet that's cut short, lengthened or has any bit flipped is refused" {
   packet = sample()
-  for size in 0..packet.size { expect read(packet[..size]) fails :damaged }
-  expect read(packet + [0]) fails :damaged
-  for bit in 0..8 * packet.size { expect read(flipped(packet, bit)) fails :damaged }
+  for size in 0..packet.size { expect read(packet[..size], batch_version) fails :damaged }
+  expect read(packet + [0], batch_version) fails :damaged
+  for bit in 0..8 * packet.size {
+    expect read(flipped(packet, bit), batch_version) fails :damaged
+  }
 }
 
 test "an unknown version or side is refused" {
-  expect read(resealed(sample(), 0, 2)) fails :unknown_version(2)
-  expect read(resealed(sample(), 1, 2)) fails :damaged
+  expect read(resealed(sample(), 0, 2), batch_version) fails :unknown_version(2)
+  expect read(resealed(sample(), 1, 2), batch_version) fails :damaged
 }
 
 test "damage is noticed anywhere in a long packet" {
   size = each(39, 230, 1500, 70_000)
   var packet = long_sample(size)
-  expect read(packet) succeeds
+  expect read(packet, batch_version) succeeds
   for at in 0..packet.size by 1 + size / 2000 {
     for place in [at, packet.size - 1 - at] {
       packet[place] ^= u8(1) << (at % 8)
-      expect read(packet) fails :damaged
+      expect read(packet, batch_version) fails :damaged
       packet[place] ^= u8(1) << (at % 8)
     }
 
-    expect read(packet[..at]) fails :damaged
+    expect read(packet[..at], batch_version) fails :damaged
   }
 }
 
@@ -60,14 +62,14 @@ test "damage to any four bytes in a row is noticed" (burst: u32, place: u16) {
   var packet = long_sample(1500)
   at = Int(place) % (packet.size - 3)
   packet.store_le32(at, packet.load_le32(at) ^ max(burst, 1))
-  expect read(packet) fails :damaged
+  expect read(packet, batch_version) fails :damaged
 }
 
 test "a scan's packet has its own version, and its part's number before its payload" {
-  packet = write(Header { ..read(sample()).0, part: 0x0304 }, [0x5a])
+  packet = write(Header { ..read(sample(), batch_version).0, part: 0x0304 }, [0x5a])
   expect packet.size == 29 and packet[0] == 2 and packet[1..22] == sample()[1..22]
   expect packet[22..25] == [4, 3, 0x5a]
-  expect read(packet) fails :unknown_version(2)
+  expect read(packet, batch_version) fails :unknown_version(2)
 }
 
 test "a reader of scans refuses other versions, and a packet with no room for a part's number" {

@@ -6,7 +6,7 @@ import sorted { SortedMap }
 import ./band { Side }
 import ./heard { Heard, Description, genuine_is_welcome }
 import ./link { Link }
-import ./packet { Refusal, header_of, payload_of }
+import ./packet { Refusal, batch_version, header_of, payload_of }
 import ./packing { index_at, packed_size, unpack }
 import ./reading { Reading }
 import ./coder { Coders }
@@ -146,7 +146,8 @@ fn open_packet(link: Link, bytes: [u8]) -> (u64, Description) fails Refusal {
     result.0 == header_of(bytes).number and carries(link, bytes, result.1)
   }
 
-  (header, payload) = packet.read(bytes)
+  // This refuses a scan's packet for its version, whatever its stream is.
+  (header, payload) = packet.read(bytes, newest: batch_version)
   if header.stream != link.stream { fail :other_stream(header.stream) }
   if header.settings_checksum != link.settings_checksum { fail :other_settings }
   if payload.size != packed_size(link.batch_size, link.coder.bits) { fail :damaged }

@@ -145,7 +145,7 @@ fn open_packet(link: ScanLink, bytes: [u8]) -> (u64, u16, Description) fails Ref
     result.0 == header_of(bytes).number and carries(link, bytes, result.1, result.2)
   }
 
-  (header, payload) = packet.read(bytes, scan_version)
+  (header, payload) = packet.read(bytes, newest: scan_version)
   if header.stream != link.stream { fail :other_stream(header.stream) }
   part_number = header.part else fail :other_settings  // It's from a single sensor.
   if header.settings_checksum != link.settings_checksum { fail :other_settings }
