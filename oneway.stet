@@ -12,6 +12,7 @@ pub module
 // This covers every module of the package, so no packet can crash a receiver.
 must only panic explicitly
 
+import ./backlog
 import ./link
 import ./packet { header_of, is_well_formed }
 import ./reading
@@ -28,7 +29,7 @@ pub type WrongBatchSize = link.WrongBatchSize
 
 pub type Receiver = receiver.Receiver
 pub type Refusal = packet.Refusal
-pub type Forgotten = receiver.Forgotten
+pub type Forgotten = backlog.Forgotten
 pub type Reading = reading.Reading
 pub type BadDecimals = reading.BadDecimals
 pub type Interval = scale.Interval

@@ -98,7 +98,7 @@ pub fn readings_after(link: Link, number: u64, values: [F64], events: [Event]) -
   sent = link.encode(number, values)
   var receiver = Receiver(link)
   for at, event in events {
-    invariant identical(receiver.link, link) and receiver.first_kept <= number
+    invariant identical(receiver.link, link) and receiver.batches.first_kept <= number
     invariant receiver.is_true_to(number, values, header_of(sent.row).content_checksum)
     invariant receiver.has_side(number, :row) == has_arrived(events[..at], sent.row)
     invariant receiver.has_side(number, :column) == has_arrived(events[..at], sent.column)

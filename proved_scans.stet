@@ -65,7 +65,7 @@ pub fn channel_after(
 
   var receiver = ScanReceiver(link)
   for at, event in events {
-    invariant identical(receiver.link, link) and receiver.first_kept <= number
+    invariant identical(receiver.link, link) and receiver.scans.first_kept <= number
     invariant receiver.is_true_to(number, values, header_of(sent[0]).content_checksum)
     invariant receiver.has_side(number, part, :row) == has_arrived(events[..at], row)
     invariant receiver.has_side(number, part, :column) == has_arrived(events[..at], column)
@@ -93,7 +93,7 @@ proof fn stored_is_decoded(
   position: Size,
 ) {
   require position < values.size == receiver.link.positions.size
-  require receiver.first_kept <= number, receiver.is_true_to(number, values, checksum)
+  require receiver.scans.first_kept <= number, receiver.is_true_to(number, values, checksum)
 
   spec part = receiver.link.part_of(position)
   spec has_row = receiver.has_side(number, part, :row)

@@ -2,7 +2,7 @@
 
 must only panic explicitly
 
-import sorted { SortedMap }
+import ./backlog { Backlog, Forgotten }
 import ./band { Side }
 import ./heard { Heard, Description, genuine_is_welcome }
 import ./link { Link }
@@ -11,31 +11,19 @@ import ./packing { index_at, packed_size, unpack }
 import ./reading { Reading }
 import ./coder { Coders }
 
-// A batch or a scan was asked for after its receiver had been told to forget it.
-pub data Forgotten { batch: u64 }
-
-pub Forgotten is Shown {
-  fn text(self) -> Text { "batch or scan {@batch} has been forgotten" }
-}
-
-pub type Receiver {
-  internal readonly link: Link,
-  batches: SortedMap<u64, Heard>,
-  internal readonly first_kept: u64 = 0,
-}
-  claim @batches.is_valid()
-  claim every entry in @batches.entries() { entry.value.is_valid(@link.coder, @link.batch_size) }
-  // A forgotten batch takes no memory.
-  claim every entry in @batches.entries() { entry.key >= @first_kept }
+pub type Receiver { internal readonly link: Link, internal readonly batches: Backlog<Heard> }
+  claim every entry in @batches.items.entries() {
+    entry.value.is_valid(@link.coder, @link.batch_size)
+  }
 
 pub fn Receiver.new(take link: Link) -> Receiver {
   claim every number: u64 { not result.has_heard(number) }
 
-  Receiver { link, batches: SortedMap.new() }
+  Receiver { link, batches: Backlog.new() }
 }
 
 // Whether either of a batch's packets has been accepted.
-spec fn Receiver.has_heard(self, number: u64) -> Bool { @batches.has(number) }
+spec fn Receiver.has_heard(self, number: u64) -> Bool { @batches.items.has(number) }
 
 // Whether a batch's row packet has been accepted, or its column packet.
 internal spec fn Receiver.has_side(self, number: u64, side: Side) -> Bool {
@@ -54,7 +42,7 @@ internal spec fn Receiver.awaits(self, bytes: [u8], values: [F64]) -> Bool {
   if not @link.owns(bytes) { return false }
   header = header_of(bytes)
   @link.describes(bytes, header.number, header.side, values)
-    and header.number >= @first_kept
+    and header.number >= @batches.first_kept
     and @is_true_to(header.number, values, header.content_checksum)
 }
 
@@ -69,14 +57,14 @@ spec fn Receiver.known_reading(self, number: u64, i: Int) -> Reading {
 // Takes in a packet, and returns the number of its batch. A duplicate is accepted, and changes
 // nothing.
 pub fn Receiver.receive(edit self, bytes: [u8]) -> u64 fails Refusal {
-  claim identical(@link, old @link), @first_kept == old @first_kept
+  claim identical(@link, old @link), @batches.first_kept == old @batches.first_kept
   claim every number: u64 {
     if fails or number != result { @batches.get(number) == (old @batches).get(number) }
   }
 
   // Only an undamaged packet with this receiver's stream and settings is ever accepted.
   claim if succeeds { @link.owns(bytes) and result == header_of(bytes).number }
-  claim if succeeds { @has_heard(result) and result >= @first_kept }
+  claim if succeeds { @has_heard(result) and result >= @batches.first_kept }
   claim if succeeds {
     every side: Side {
       @has_side(result, side)
@@ -118,11 +106,11 @@ pub fn Receiver.receive(edit self, bytes: [u8]) -> u64 fails Refusal {
     genuine_is_welcome(@link.coder, description, values)
   }
 
-  if number < @first_kept { fail :too_late(number) }
+  if @batches.has_forgotten(number) { fail :too_late(number) }
   if edit @batches.get(number) is some(known) {
     known.add(@link.coder, description)
   } else {
-    _ = @batches.put(number, Heard(@link.coder, description))
+    @batches.put(number, Heard(@link.coder, description))
   }
 
   number
@@ -160,7 +148,7 @@ fn open_packet(link: Link, bytes: [u8]) -> (u64, Description) fails Refusal {
 
 // Returns what's known so far of each reading in a batch.
 pub fn Receiver.readings(self, number: u64) -> List<Reading> fails Forgotten {
-  claim fails == (number < @first_kept)
+  claim fails == (number < @batches.first_kept)
   claim if succeeds {
     result.size == @link.batch_size
       and every i in 0..result.size { identical(result[i], @known_reading(number, i)) }
@@ -168,7 +156,7 @@ pub fn Receiver.readings(self, number: u64) -> List<Reading> fails Forgotten {
   }
 
   // To call it missing would take back what the receiver may already have reported.
-  if number < @first_kept { fail Forgotten { batch: number } }
+  if @batches.has_forgotten(number) { fail Forgotten { batch: number } }
   known = @batches.get(number) else return List.filled(@link.batch_size, Reading.missing)
   known.readings(@link.coder, @link.batch_size)
 }
@@ -176,17 +164,10 @@ pub fn Receiver.readings(self, number: u64) -> List<Reading> fails Forgotten {
 // Frees the batches whose numbers are less than this one, and refuses their packets from now on.
 // That can't be undone, so don't take the number from a packet, whose sender may have it wrong.
 pub fn Receiver.forget_before(edit self, number: u64) {
-  claim identical(@link, old @link), @first_kept == max(old @first_kept, number)
+  claim identical(@link, old @link), @batches.first_kept == max(old @batches.first_kept, number)
   claim every kept: u64 {
     if kept >= number { @batches.get(kept) == (old @batches).get(kept) }
   }
 
-  // `remove_range` would visit the whole map, even to remove one batch.
-  while @batches.first() is some(oldest) and oldest.key < number {
-    decreases @batches.size
-
-    _ = @batches.pop_first()
-  }
-
-  @first_kept = max(@first_kept, number)
+  @batches.forget_before(number)
 }

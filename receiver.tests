@@ -12,7 +12,7 @@ test "a forgotten batch is freed, and can't come back" {
 
   receiver.forget_before(3)
   receiver.forget_before(1)
-  expect receiver.batches.keys() == [3, 4]
+  expect receiver.batches.items.keys() == [3, 4]
   expect receiver.receive(link.encode(2, [1.0, 2.0]).column) fails :too_late(2)
   expect receiver.readings(2) fails Forgotten { batch: 2 }
   expect receiver.readings(3) == kept

@@ -2,12 +2,11 @@
 
 must only panic explicitly
 
-import sorted { SortedMap }
+import ./backlog { Backlog, Forgotten }
 import ./band { Side }
 import ./heard { Heard, Description }
 import ./packet { Refusal, header_of, payload_of, scan_version }
 import ./reading { Reading }
-import ./receiver { Forgotten }
 import ./scan { Scan, is_made_from }
 import ./scan_link { ScanLink }
 import ./scan_part { channels_before }
@@ -19,18 +18,11 @@ pub UnknownChannel is Shown {
   fn text(self) -> Text { "no channel is named \"{@name}\"" }
 }
 
-pub type ScanReceiver {
-  internal readonly link: ScanLink,
-  scans: SortedMap<u64, Scan>,
-  internal readonly first_kept: u64 = 0,
-}
-  claim @scans.is_valid()
-  claim every entry in @scans.entries() { entry.value.is_valid(@link.layout) }
-  // A forgotten scan takes no memory.
-  claim every entry in @scans.entries() { entry.key >= @first_kept }
+pub type ScanReceiver { internal readonly link: ScanLink, internal readonly scans: Backlog<Scan> }
+  claim every entry in @scans.items.entries() { entry.value.is_valid(@link.layout) }
 
 pub fn ScanReceiver.new(take link: ScanLink) -> ScanReceiver {
-  ScanReceiver { link, scans: SortedMap.new() }
+  ScanReceiver { link, scans: Backlog.new() }
 }
 
 // Whether a part's row packet has been accepted, or its column packet.
@@ -51,7 +43,7 @@ internal spec fn ScanReceiver.awaits(self, bytes: [u8], values: [F64]) -> Bool {
   header = header_of(bytes)
   header.part is some(part)
     and @link.describes(bytes, header.number, part, header.side, values)
-    and header.number >= @first_kept
+    and header.number >= @scans.first_kept
     and @is_true_to(header.number, values, header.content_checksum)
 }
 
@@ -66,11 +58,11 @@ internal spec fn ScanReceiver.known_reading(self, number: u64, part: u16, i: Int
 // Takes in a packet, and returns the number of its scan. A duplicate is accepted, and changes
 // nothing.
 pub fn ScanReceiver.receive(edit self, bytes: [u8]) -> u64 fails Refusal {
-  claim identical(@link, old @link), @first_kept == old @first_kept
+  claim identical(@link, old @link), @scans.first_kept == old @scans.first_kept
 
   // Only an undamaged packet with this receiver's stream and settings is ever accepted.
   claim if succeeds {
-    @link.owns(bytes) and result == header_of(bytes).number >= @first_kept
+    @link.owns(bytes) and result == header_of(bytes).number >= @scans.first_kept
   }
 
   // It changes just its own part of its own scan.
@@ -116,11 +108,11 @@ pub fn ScanReceiver.receive(edit self, bytes: [u8]) -> u64 fails Refusal {
     if @awaits(bytes, values) { is_made_from(description, @link.layout[part], values) }
   }
 
-  if number < @first_kept { fail :too_late(number) }
+  if @scans.has_forgotten(number) { fail :too_late(number) }
   if edit @scans.get(number) is some(known) {
     known.add(@link.layout, part, description)
   } else {
-    _ = @scans.put(number, Scan(@link.layout, part, description))
+    @scans.put(number, Scan(@link.layout, part, description))
   }
 
   number
@@ -180,12 +172,12 @@ spec fn ScanReceiver.is_report(self, readings: [Reading], number: u64, part_coun
 
 // Returns what's known so far of each channel in a scan, in the list's order.
 pub fn ScanReceiver.readings(self, number: u64) -> List<Reading> fails Forgotten {
-  claim fails == (number < @first_kept)
+  claim fails == (number < @scans.first_kept)
   claim if succeeds {
     result.size == @link.positions.size and @is_report(result, number, @link.layout.size)
   }
 
-  if number < @first_kept { fail Forgotten { batch: number } }
+  if @scans.has_forgotten(number) { fail Forgotten { batch: number } }
   var readings = List<Reading>()
   for i, part in @link.layout {
     invariant readings.size == channels_before(@link.layout, i)
@@ -205,13 +197,13 @@ pub fn ScanReceiver.readings(self, number: u64) -> List<Reading> fails Forgotten
 pub fn ScanReceiver.reading(self, number: u64, name: Str) -> Reading
     fails UnknownChannel | Forgotten {
   claim (fails UnknownChannel) == not @link.positions.has(name)
-  claim succeeds == (@link.positions.has(name) and number >= @first_kept)
+  claim succeeds == (@link.positions.has(name) and number >= @scans.first_kept)
   claim if succeeds and @link.positions.get(name) is some(i) {
     identical(result, @readings(number)[i])
   }
 
   position = @link.positions.get(name) else fail UnknownChannel { name }
-  if number < @first_kept { fail Forgotten { batch: number } }
+  if @scans.has_forgotten(number) { fail Forgotten { batch: number } }
   part_number = @link.part_of(position)
   known = @arrived(number, part_number) else return :missing
   part = @link.layout[part_number]
@@ -221,17 +213,10 @@ pub fn ScanReceiver.reading(self, number: u64, name: Str) -> Reading
 // Frees the scans whose numbers are less than this one, and refuses their packets from now on.
 // That can't be undone, so don't take the number from a packet, whose sender may have it wrong.
 pub fn ScanReceiver.forget_before(edit self, number: u64) {
-  claim identical(@link, old @link), @first_kept == max(old @first_kept, number)
+  claim identical(@link, old @link), @scans.first_kept == max(old @scans.first_kept, number)
   claim every kept: u64 {
     if kept >= number { identical(@scans.get(kept), (old @scans).get(kept)) }
   }
 
-  // `remove_range` would visit the whole map, even to remove one scan.
-  while @scans.first() is some(oldest) and oldest.key < number {
-    decreases @scans.size
-
-    _ = @scans.pop_first()
-  }
-
-  @first_kept = max(@first_kept, number)
+  @scans.forget_before(number)
 }

@@ -17,7 +17,7 @@ test "a packet that's damaged, or for another stream, is refused" {
   bytes[at] ^= 1
   expect receiver.receive(bytes) fails :damaged
   expect stream_of(bytes) fails :damaged
-  expect receiver.scans.is_empty()
+  expect receiver.scans.items.is_empty()
 }
 
 test "a packet that no sender could make is refused, and doesn't take its scan's number" {
@@ -42,7 +42,7 @@ test "a forgotten scan is freed, and can't come back" {
 
   receiver.forget_before(8)
   receiver.forget_before(1)
-  expect receiver.scans.keys() == [8] and receiver.readings(8) == kept
+  expect receiver.scans.items.keys() == [8] and receiver.readings(8) == kept
   for bytes in sender.encode(7, scan_7) { expect receiver.receive(bytes) fails :too_late(7) }
   expect receiver.readings(7) fails Forgotten { batch: 7 }
   expect receiver.reading(7, "flow") fails Forgotten { batch: 7 }
