@@ -4,38 +4,11 @@ must only panic explicitly
 
 import crc
 import ./band { Side }
-import ./coder { Coder, Coders, IndexBits, table_size }
+import ./coder { Coder, Coders, table_size }
 import ./packet { Header, header_of, is_well_formed, payload_of }
 import ./packing { index_at, pack, packed_size }
+import ./settings { BadSetting, Settings, index_bits }
 import ./tuning { Loss, best_band }
-
-pub data Settings {
-  // The range of the values that the sensor can measure.
-  low: F64,
-  high: F64,
-  // How many bits a reading may take, in its two descriptions together. From 6 to 64.
-  bit_budget: Int,
-  // The chance that a packet is lost, from 0 to 1.
-  expected_loss: F64,
-  // How many readings each packet describes.
-  batch_size: Int,
-  // Tells apart the sensors that share a link.
-  stream: u32 = 0,
-}
-
-pub type BadSetting = range | bit_budget | expected_loss | batch_size
-
-pub BadSetting is Shown {
-  fn text(self) -> Text {
-    match self {
-      :range =>
-        "low must be less than high, and an F64 must hold the size of the range and of a cell"
-      :bit_budget => "bit_budget must be from 6 to 64"
-      :expected_loss => "expected_loss must be from 0 to 1"
-      :batch_size => "batch_size must be from 1 to {u32.max_value()}"
-    }
-  }
-}
 
 pub data WrongBatchSize { expected: Size, found: Size }
 
@@ -89,11 +62,6 @@ pub fn Link.new(settings: Settings) -> Link fails BadSetting {
     stream: settings.stream,
     settings_checksum: checksum_settings(coder, batch_size),
   }
-}
-
-// Returns each description's half of a budget, or none if that budget isn't allowed.
-internal fn index_bits(bit_budget: Int) -> IndexBits? {
-  if 6 <= bit_budget <= 64 { bit_budget / 2 } else { none }
 }
 
 fn checksum_settings(coder: Coder, batch_size: u32) -> u32 {

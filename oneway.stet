@@ -20,9 +20,10 @@ import ./receiver
 import ./scale
 import ./scan_link
 import ./scan_receiver
+import ./settings
 
-pub type Settings = link.Settings
-pub type BadSetting = link.BadSetting
+pub type Settings = settings.Settings
+pub type BadSetting = settings.BadSetting
 pub type Link = link.Link
 pub type Packets = link.Packets
 pub type WrongBatchSize = link.WrongBatchSize
@@ -34,9 +35,9 @@ pub type Reading = reading.Reading
 pub type BadDecimals = reading.BadDecimals
 pub type Interval = scale.Interval
 
-pub type Channel = scan_link.Channel
-pub type ScanSettings = scan_link.ScanSettings
-pub type BadScanSetting = scan_link.BadScanSetting
+pub type Channel = settings.Channel
+pub type ScanSettings = settings.ScanSettings
+pub type BadScanSetting = settings.BadScanSetting
 pub type ScanLink = scan_link.ScanLink
 pub type ScanPart = scan_link.ScanPart
 pub type WrongScanSize = scan_link.WrongScanSize

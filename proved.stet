@@ -5,12 +5,13 @@ part proved_scans
 
 import ./heard { Heard, Description }
 import ./coder { Coder, either_reports_value }
-import ./link { Link, Packets, Settings }
+import ./link { Link, Packets }
 import ./packet { changed_byte_shows, header_of }
 import ./reading { Reading }
 import ./receiver { Receiver }
-import ./scan_link { ScanLink, ScanSettings }
+import ./scan_link { ScanLink }
 import ./scan_receiver { ScanReceiver }
+import ./settings { ScanSettings, Settings }
 
 // Returns none if either description is refused.
 fn merged(coder: Coder, first: Description, second: Description) -> Heard? {

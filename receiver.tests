@@ -1,4 +1,4 @@
-import ./link { Settings }
+import ./settings { Settings }
 
 fn small_link() -> Link {
   Link(Settings { low: 0.0, high: 100.0, bit_budget: 12, expected_loss: 0.01, batch_size: 2 })

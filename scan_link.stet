@@ -5,47 +5,11 @@ must only panic explicitly
 import crc
 import ./band { Band, Side }
 import ./coder { Coder, Coders, IndexBits, table_size }
-import ./link { BadSetting, index_bits }
 import ./packet { Header, header_of, is_well_formed, payload_of }
 import ./scale { Scale }
 import ./scan_part { PacketLimit, Part, are_parts_of, divide, max_channels }
+import ./settings { BadScanSetting, Channel, ScanSettings, index_bits }
 import ./tuning { Loss, best_band }
-
-// One sensor. Its range and its budget are as in a single sensor's Settings.
-pub data Channel { name: Text, low: F64, high: F64, bit_budget: Int }
-
-pub data ScanSettings {
-  // From 1 to 65,535 of them, each with a name of its own.
-  channels: List<Channel>,
-  // The chance that a packet is lost, from 0 to 1.
-  expected_loss: F64,
-  // The most bytes that a packet may have, which is 32 or more.
-  packet_limit: Int,
-  // Tells apart the senders that share a link.
-  stream: u32 = 0,
-}
-
-// A channel's setting comes with that channel's position in the list, from 0.
-pub type BadScanSetting =
-  | channel_count
-  | packet_limit
-  | expected_loss
-  | name(Size)
-  | bit_budget(Size)
-  | range(Size)
-
-pub BadScanSetting is Shown {
-  fn text(self) -> Text {
-    match self {
-      :channel_count => "there must be from 1 to {max_channels} channels"
-      :packet_limit => "packet_limit must be 32 or more"
-      :expected_loss => "{BadSetting.expected_loss}"
-      :name(position) => "channel {position}: name mustn't be empty or repeated"
-      :bit_budget(position) => "channel {position}: {BadSetting.bit_budget}"
-      :range(position) => "channel {position}: {BadSetting.range}"
-    }
-  }
-}
 
 pub data WrongScanSize { expected: Size, found: Size }
 
@@ -73,26 +37,26 @@ spec fn has_own_name(channels: [Channel], position: Int) -> Bool {
   name.size > 0 and every earlier in 0..position { channels[earlier].name != name }
 }
 
-spec fn Channel.has_budget(self) -> Bool { 6 <= @bit_budget <= 64 }
+spec fn has_budget(channel: Channel) -> Bool { 6 <= channel.bit_budget <= 64 }
 
 // Most ranges beyond these limits work too.
-spec fn Channel.has_ordinary_range(self) -> Bool {
-  -1e50 <= @low and @high <= 1e50 and @high - @low >= 1e-50
+spec fn has_ordinary_range(channel: Channel) -> Bool {
+  -1e50 <= channel.low and channel.high <= 1e50 and channel.high - channel.low >= 1e-50
 }
 
 // Whether a coder has this channel's range, and the table that its budget and the loss call for.
-internal spec fn Channel.is_coded_by(self, chosen: Coder, loss: F64) -> Bool {
-  identical(chosen.scale.low, @low)
-    and identical(chosen.scale.high, @high)
-    and identical(Scale.of(@low, @high, chosen.band.cells), some(chosen.scale))
-    and chosen.bits == @bit_budget / 2
+spec fn is_coded_by(channel: Channel, chosen: Coder, loss: F64) -> Bool {
+  identical(chosen.scale.low, channel.low)
+    and identical(chosen.scale.high, channel.high)
+    and identical(Scale.of(channel.low, channel.high, chosen.band.cells), some(chosen.scale))
+    and chosen.bits == channel.bit_budget / 2
     and 0.0 <= loss <= 1.0
     and chosen.band == best_band(table_size(chosen.bits), loss)
 }
 
 spec fn are_sound_before(channels: [Channel], end: Int) -> Bool {
   end <= channels.size and every i in 0..end {
-    has_own_name(channels, i) and channels[i].has_budget() and channels[i].low < channels[i].high
+    has_own_name(channels, i) and has_budget(channels[i]) and channels[i].low < channels[i].high
   }
 }
 
@@ -107,8 +71,8 @@ pub fn ScanLink.new(settings: ScanSettings) -> ScanLink fails BadScanSetting {
   claim if fails :packet_limit { not has_limit }
   claim if fails :expected_loss { not has_loss }
   claim if fails :name(i) { i < channels.size and not has_own_name(channels, i) }
-  claim if fails :bit_budget(i) { i < channels.size and not channels[i].has_budget() }
-  claim if fails :range(i) { i < channels.size and not channels[i].has_ordinary_range() }
+  claim if fails :bit_budget(i) { i < channels.size and not has_budget(channels[i]) }
+  claim if fails :range(i) { i < channels.size and not has_ordinary_range(channels[i]) }
   claim if fails :name(i) | :bit_budget(i) | :range(i) { are_sound_before(channels, i) }
   claim if succeeds {
     has_count and has_limit and has_loss and are_sound_before(channels, channels.size)
@@ -140,7 +104,7 @@ pub fn ScanLink.new(settings: ScanSettings) -> ScanLink fails BadScanSetting {
   claim if succeeds {
     every part in result.layout {
       every i, chosen in part.coders {
-        channels[part.first + i].is_coded_by(chosen, settings.expected_loss)
+        is_coded_by(channels[part.first + i], chosen, settings.expected_loss)
       }
     }
   }
@@ -162,7 +126,7 @@ pub fn ScanLink.new(settings: ScanSettings) -> ScanLink fails BadScanSetting {
       best.size == table_size(size) and best.keeps_to_quarter()
     }
 
-    invariant every i, chosen in coders { channels[i].is_coded_by(chosen, loss) }
+    invariant every i, chosen in coders { is_coded_by(channels[i], chosen, loss) }
 
     if channel.name.is_empty() or positions.has(channel.name) { fail :name(position) }
     bits = index_bits(channel.bit_budget) else fail :bit_budget(position)

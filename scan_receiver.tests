@@ -2,7 +2,7 @@
 
 import ./oneway { stream_of }
 import ./packet { Header }
-import ./scan_link { ScanSettings }
+import ./settings { ScanSettings }
 import ./tests/support/fixtures { plant, scan_7 }
 import ./tests/support/helpers { scan_receiver_of }
 
