@@ -8,6 +8,7 @@ import ./coder { Coder, Coders, table_size }
 import ./packet { Header, header_of, is_well_formed, payload_of }
 import ./packing { index_at, pack, packed_size }
 import ./settings { BadSetting, Settings, index_bits }
+import ./settings_checksum { checksum_sensor }
 import ./tuning { Loss, best_band }
 
 pub data WrongBatchSize { expected: Size, found: Size }
@@ -60,19 +61,8 @@ pub fn Link.new(settings: Settings) -> Link fails BadSetting {
     coder,
     batch_size,
     stream: settings.stream,
-    settings_checksum: checksum_settings(coder, batch_size),
+    settings_checksum: checksum_sensor(coder, batch_size),
   }
-}
-
-fn checksum_settings(coder: Coder, batch_size: u32) -> u32 {
-  var bytes = List<u8>()
-
-  // Adding zero turns -0.0 into 0.0, so that equal limits have equal bits.
-  bytes.put_le64((coder.scale.low + 0.0).bits())
-  bytes.put_le64((coder.scale.high + 0.0).bits())
-  bytes.extend([u8(coder.bits), u8(coder.band.width)])
-  bytes.put_le32(batch_size)
-  crc.crc32c(0, bytes)
 }
 
 // How many diagonals the band was given.

@@ -9,6 +9,7 @@ import ./packet { Header, header_of, is_well_formed, payload_of }
 import ./scale { Scale }
 import ./scan_part { PacketLimit, Part, are_parts_of, divide, max_channels }
 import ./settings { BadScanSetting, Channel, ScanSettings, index_bits }
+import ./settings_checksum { checksum_channels }
 import ./tuning { Loss, best_band }
 
 pub data WrongScanSize { expected: Size, found: Size }
@@ -136,31 +137,8 @@ pub fn ScanLink.new(settings: ScanSettings) -> ScanLink fails BadScanSetting {
   }
 
   layout = divide(coders, limit)
-  settings_checksum = checksum_settings(settings.channels, layout)
+  settings_checksum = checksum_channels(settings.channels, layout)
   ScanLink { positions, layout, stream: settings.stream, settings_checksum }
-}
-
-// The sizes of the parts and of the names are included, so no two lists give the same bytes.
-fn checksum_settings(channels: [Channel], layout: [Part]) -> u32 {
-  proved require are_parts_of(layout, channels.size)
-
-  var bytes = List<u8>()
-  for part in layout {
-    bytes.put_le16(u16(part.coders.size))
-    for i, coder in part.coders {
-      name = channels[part.first + i].name
-      bytes.put_le64(u64(name.size))
-      bytes.extend(name)
-
-      // Adding zero turns -0.0 into 0.0. The table goes between the two ends, since side by side
-      // they would confuse the same pairs of ranges as a single sensor's checksum does.
-      bytes.put_le64((coder.scale.low + 0.0).bits())
-      bytes.extend([u8(coder.bits), u8(coder.band.width)])
-      bytes.put_le64((coder.scale.high + 0.0).bits())
-    }
-  }
-
-  crc.crc32c(0, bytes)
 }
 
 // Returns the parts that the channels were divided into, in order.

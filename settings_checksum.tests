@@ -1,3 +1,5 @@
+import ./link { Link }
+import ./settings { Settings }
 import ./tests/support/fixtures { small }
 
 test "the sign of a limit of zero makes no difference" {
