@@ -5,14 +5,17 @@ must only panic explicitly
 part scan_encoding
 
 import crc
-import ./band { Band, Side }
-import ./coder { Coder, Coders, IndexBits, table_size }
+import ./band { Side }
+import ./channels {
+  are_indexed_before, are_sound_before, choose_coders, has_budget, has_ordinary_range, has_own_name,
+  index_names, is_coded_by,
+}
+import ./coder { Coders }
 import ./packet { Header, header_of, is_well_formed, payload_of }
-import ./scale { Scale }
 import ./scan_part { PacketLimit, Part, are_parts_of, divide, max_channels }
-import ./settings { BadScanSetting, Channel, ScanSettings, index_bits }
+import ./settings { BadScanSetting, ScanSettings }
 import ./settings_checksum { checksum_channels }
-import ./tuning { Loss, best_band }
+import ./tuning { Loss }
 
 // The channels that travel together, and the size in bytes of each of their two packets.
 pub data ScanPart { first_position: Size, names: List<Text>, packet_size: Size }
@@ -27,81 +30,50 @@ pub type ScanLink {
   claim 1 <= @positions.size <= max_channels, are_parts_of(@layout, @positions.size)
   claim every _, position in @positions { position < @positions.size }
 
-spec fn has_own_name(channels: [Channel], position: Int) -> Bool {
-  require 0 <= position < channels.size
+spec fn has_count(settings: ScanSettings) -> Bool { 1 <= settings.channels.size <= 65_535 }
 
-  name = channels[position].name
-  name.size > 0 and every earlier in 0..position { channels[earlier].name != name }
+spec fn has_limit(settings: ScanSettings) -> Bool { settings.packet_limit >= 32 }
+
+spec fn has_loss(settings: ScanSettings) -> Bool { 0.0 <= settings.expected_loss <= 1.0 }
+
+// Whether the setting that's blamed is wrong, and if it's a channel's, no earlier channel is.
+spec fn is_at_fault(blamed: BadScanSetting, settings: ScanSettings) -> Bool {
+  list = settings.channels
+  match blamed {
+    :channel_count => not has_count(settings)
+    :packet_limit => not has_limit(settings)
+    :expected_loss => not has_loss(settings)
+    :name(i) | :bit_budget(i) | :range(i) if i >= list.size or not are_sound_before(list, i) =>
+      false
+    :name(i) => not has_own_name(list, i)
+    :bit_budget(i) => not has_budget(list[i])
+    :range(i) => not has_ordinary_range(list[i])
+  }
 }
 
-spec fn has_budget(channel: Channel) -> Bool { 6 <= channel.bit_budget <= 64 }
-
-// Most ranges beyond these limits work too.
-spec fn has_ordinary_range(channel: Channel) -> Bool {
-  -1e50 <= channel.low and channel.high <= 1e50 and channel.high - channel.low >= 1e-50
-}
-
-// Whether a coder has this channel's range, and the table that its budget and the loss call for.
-spec fn is_coded_by(channel: Channel, chosen: Coder, loss: F64) -> Bool {
-  identical(chosen.scale.low, channel.low)
-    and identical(chosen.scale.high, channel.high)
-    and identical(Scale.of(channel.low, channel.high, chosen.band.cells), some(chosen.scale))
-    and chosen.bits == channel.bit_budget / 2
-    and 0.0 <= loss <= 1.0
-    and chosen.band == best_band(table_size(chosen.bits), loss)
-}
-
-spec fn are_sound_before(channels: [Channel], end: Int) -> Bool {
-  end <= channels.size and every i in 0..end {
-    has_own_name(channels, i) and has_budget(channels[i]) and channels[i].low < channels[i].high
+// Whether each part fits within the limit, and wouldn't with one more channel.
+spec fn ScanLink.has_full_parts(self, limit: Int) -> Bool {
+  (every part in @layout { part.packet_size() <= limit }) and every i in 1..@layout.size {
+    @layout[i - 1].bits + @layout[i].coders[0].bits > 8 * (limit - 28)
   }
 }
 
 pub fn ScanLink.new(settings: ScanSettings) -> ScanLink fails BadScanSetting {
-  spec channels = settings.channels
-  spec has_count = 1 <= channels.size <= 65_535
-  spec has_limit = settings.packet_limit >= 32
-  spec has_loss = 0.0 <= settings.expected_loss <= 1.0
+  spec list = settings.channels
 
-  // A setting is only blamed if it's at fault, and a channel only if it's the first that is.
-  claim if fails :channel_count { not has_count }
-  claim if fails :packet_limit { not has_limit }
-  claim if fails :expected_loss { not has_loss }
-  claim if fails :name(i) { i < channels.size and not has_own_name(channels, i) }
-  claim if fails :bit_budget(i) { i < channels.size and not has_budget(channels[i]) }
-  claim if fails :range(i) { i < channels.size and not has_ordinary_range(channels[i]) }
-  claim if fails :name(i) | :bit_budget(i) | :range(i) { are_sound_before(channels, i) }
+  claim if fails blamed { is_at_fault(blamed, settings) }
   claim if succeeds {
-    has_count and has_limit and has_loss and are_sound_before(channels, channels.size)
+    has_count(settings) and has_limit(settings) and has_loss(settings)
   }
 
-  claim if succeeds {
-    result.stream == settings.stream and result.positions.size == channels.size
-  }
-
-  claim if succeeds {
-    every i, each in channels { result.positions.get(each.name) == i }
-  }
-
-  claim if succeeds {
-    every name, i in result.positions { channels[i].name == name }
-  }
-
-  // Each part fits within the limit, and wouldn't with one more channel.
-  claim if succeeds {
-    every part in result.layout { part.packet_size() <= settings.packet_limit }
-  }
-
-  claim if succeeds {
-    every i in 1..result.layout.size {
-      result.layout[i - 1].bits + result.layout[i].coders[0].bits > 8 * (settings.packet_limit - 28)
-    }
-  }
-
+  claim if succeeds { are_sound_before(list, list.size) }
+  claim if succeeds { are_indexed_before(list, list.size, result.positions) }
+  claim if succeeds { result.stream == settings.stream }
+  claim if succeeds { result.has_full_parts(settings.packet_limit) }
   claim if succeeds {
     every part in result.layout {
       every i, chosen in part.coders {
-        is_coded_by(channels[part.first + i], chosen, settings.expected_loss)
+        is_coded_by(list[part.first + i], chosen, settings.expected_loss)
       }
     }
   }
@@ -110,27 +82,10 @@ pub fn ScanLink.new(settings: ScanSettings) -> ScanLink fails BadScanSetting {
   limit = PacketLimit.of(settings.packet_limit) else fail :packet_limit
   loss = Loss.of(settings.expected_loss) else fail :expected_loss
 
-  // The search for a band can take milliseconds, so it's done once for each size of table.
-  var bands = Map<IndexBits, Band>()
-  var positions = Map<Text, Size>(), coders = List<Coder>()
-  for position, channel in settings.channels {
-    invariant positions.size == position and coders.size == position
-    invariant are_sound_before(channels, position)
-    invariant every i in 0..position { positions.get(channels[i].name) == i }
-    invariant every name, i in positions { i < position and channels[i].name == name }
-    invariant every size, best in bands { best == best_band(table_size(size), loss) }
-    invariant every size, best in bands {
-      best.size == table_size(size) and best.keeps_to_quarter()
-    }
-
-    invariant every i, chosen in coders { is_coded_by(channels[i], chosen, loss) }
-
-    if channel.name.is_empty() or positions.has(channel.name) { fail :name(position) }
-    bits = index_bits(channel.bit_budget) else fail :bit_budget(position)
-    band = bands.get_or_insert_by(bits, () => best_band(table_size(bits), loss))
-    coders.push(Coder.of(channel.low, channel.high, bits, band) else fail :range(position))
-    positions[channel.name] = position
-  }
+  // A bad name is only blamed once the channels before it have been given their coders.
+  positions = index_names(settings.channels)
+  coders = choose_coders(settings.channels[..positions.size], loss)
+  if positions.size < settings.channels.size { fail :name(positions.size) }
 
   layout = divide(coders, limit)
   settings_checksum = checksum_channels(settings.channels, layout)

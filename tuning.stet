@@ -29,6 +29,23 @@ pub fn best_band(size: TableSize, loss: Loss) -> Band {
   best
 }
 
+// The search for a band can take milliseconds, so this does it once for each size of table.
+pub type BandCache { pub readonly loss: Loss, found: Map<TableSize, Band> }
+  claim every size, best in @found { size >= 5 and best == best_band(size, @loss) }
+  claim every size, best in @found { best.size == size and best.keeps_to_quarter() }
+
+pub fn BandCache.new(loss: Loss) -> BandCache { BandCache { loss, found: Map() } }
+
+pub fn BandCache.best_for(edit self, size: TableSize) -> Band {
+  require size >= 5
+
+  claim identical(@loss, old @loss), result == best_band(size, @loss)
+  claim result.size == size, result.keeps_to_quarter()
+
+  loss = @loss
+  @found.get_or_insert_by(size, () => best_band(size, loss))
+}
+
 // Returns the mean squared error of the readings that aren't missing, in a range of size 1. It
 // supposes that values are spread evenly, and that packets are lost independently.
 //

@@ -95,6 +95,13 @@ test "the first channel that's wrong is the one reported, whatever is wrong with
   expect ScanLink(settings) fails :range(0)
 }
 
+test "a bad name is blamed before a later channel's budget or range" {
+  var settings = plant_with(1, Channel { ..boiler, name: each("", "boiler") })
+  settings.channels[2].bit_budget = each(5, 16)
+  settings.channels[2].high = 0.0
+  expect ScanLink(settings) fails :name(1)
+}
+
 test "a channel's range and budget are accepted just when a single sensor's are" (
   low: F64,
   high: F64,
