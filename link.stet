@@ -4,9 +4,9 @@ must only panic explicitly
 
 import crc
 import ./band { Side }
-import ./coder { Coder, Coders, table_size }
+import ./coder { Coder, Coders, IndexBits, table_size }
 import ./packet { Header, header_of, is_well_formed, payload_of }
-import ./packing { index_at, pack, packed_size }
+import ./packing { Packing, index_at, pack, packed_size }
 import ./settings { BadSetting, Settings, index_bits }
 import ./settings_checksum { checksum_sensor }
 import ./tuning { Loss, best_band }
@@ -25,6 +25,16 @@ pub type Link {
   internal batch_size: u32,
   internal stream: u32,
   internal settings_checksum: u32,
+}
+
+pub Link is Packing {
+  spec fn first_bit(self, i: Int) -> Int { i * @coder.bits }
+
+  fn index_count(self) -> u32 { @batch_size }
+
+  fn bits_at(self, _i: Int) -> IndexBits { @coder.bits }
+
+  fn total_bits(self) -> Size { Int(@batch_size) * @coder.bits }
 }
 
 pub fn Link.new(settings: Settings) -> Link fails BadSetting {
@@ -69,7 +79,7 @@ pub fn Link.new(settings: Settings) -> Link fails BadSetting {
 pub fn Link.band_width(self) -> Int { @coder.band.width }
 
 // The size in bytes of every packet.
-pub fn Link.packet_size(self) -> Size { packet.overhead + packed_size(@batch_size, @coder.bits) }
+pub fn Link.packet_size(self) -> Size { packet.overhead + packed_size(self) }
 
 // Whether the bytes are an undamaged packet that has this link's stream, settings and size.
 internal spec fn Link.owns(self, bytes: [u8]) -> Bool {
@@ -87,7 +97,7 @@ internal spec fn Link.describes(self, bytes: [u8], batch: u64, side: Side, value
     and header_of(bytes).side == side
     and values.size == @batch_size
     and every i in 0..values.size {
-      index_at(payload_of(bytes), @coder.bits, i) == @coder.encode(values[i]).index(side)
+      index_at(self, payload_of(bytes), i) == @coder.encode(values[i]).index(side)
     }
 }
 
@@ -116,8 +126,8 @@ pub fn Link.encode(self, batch: u64, values: [F64]) -> Packets fails WrongBatchS
   }
 
   (rows, columns) = @coder.encode_all(values)
-  packed_rows = pack(rows, @coder.bits)
-  packed_columns = pack(columns, @coder.bits)
+  packed_rows = pack(self, rows)
+  packed_columns = pack(self, columns)
   header = Header {
     side: :row,
     stream: @stream,

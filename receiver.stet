@@ -122,9 +122,7 @@ spec fn carries(link: Link, bytes: [u8], description: Description) -> Bool {
     and description.side == header_of(bytes).side
     and description.content_checksum == header_of(bytes).content_checksum
     and description.indexes.size == link.batch_size
-    and every i, index in description.indexes {
-      index == index_at(payload_of(bytes), link.coder.bits, i)
-    }
+    and every i, index in description.indexes { index == index_at(link, payload_of(bytes), i) }
 }
 
 // Returns the number of a packet's batch, and its description of that batch.
@@ -138,8 +136,8 @@ fn open_packet(link: Link, bytes: [u8]) -> (u64, Description) fails Refusal {
   (header, payload) = packet.read(bytes, newest: batch_version)
   if header.stream != link.stream { fail :other_stream(header.stream) }
   if header.settings_checksum != link.settings_checksum { fail :other_settings }
-  if payload.size != packed_size(link.batch_size, link.coder.bits) { fail :damaged }
-  indexes = unpack(payload, link.batch_size, link.coder.bits)
+  if payload.size != packed_size(link) { fail :damaged }
+  indexes = unpack(link, payload)
   (
     header.number,
     Description { side: header.side, content_checksum: header.content_checksum, indexes },

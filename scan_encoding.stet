@@ -31,7 +31,7 @@ spec fn is_payload(bytes: [u8], part: Part, side: Side, values: [F64]) -> Bool {
   part.end() <= values.size
     and bytes.size == (part.bits + 7) / 8
     and every i, chosen in part.coders {
-      part.index_at(bytes, i) == chosen.encode(values[part.first + i]).index(side)
+      index_at(part, bytes, i) == chosen.encode(values[part.first + i]).index(side)
     }
 }
 
@@ -65,8 +65,8 @@ pub fn ScanLink.encode(self, scan: u64, values: [F64]) -> List<List<u8>> fails W
     invariant every i, packed in columns { is_payload(packed, @layout[i], :column, values) }
 
     (row_indexes, column_indexes) = part.encode_all(values[part.first..part.end()])
-    rows.push(part.pack(row_indexes))
-    columns.push(part.pack(column_indexes))
+    rows.push(pack(part, row_indexes))
+    columns.push(pack(part, column_indexes))
   }
 
   header = Header {

@@ -12,6 +12,7 @@ import ./channels {
 }
 import ./coder { Coders }
 import ./packet { Header, header_of, is_well_formed, payload_of }
+import ./packing { index_at, pack }
 import ./scan_part { PacketLimit, Part, are_parts_of, divide, max_channels }
 import ./settings { BadScanSetting, ScanSettings }
 import ./settings_checksum { checksum_channels }

@@ -2,11 +2,9 @@
 
 must not panic
 
-part proofs/scan_part
-
-import cursor/low_bits
 import ./coder { Coder, Coders, IndexBits }
 import ./packet { scan_overhead }
+import ./packing { Packing }
 
 pub const max_channels = 65_535
 
@@ -28,6 +26,20 @@ pub Part is Coders {
   spec fn capacity(self) -> Int { @coders.size }
 
   fn at(self, i: Int) -> read Coder { @coders[i] }
+}
+
+pub Part is Packing {
+  spec fn first_bit(self, i: Int) -> Int {
+    require 0 <= i <= @coders.size
+
+    bits_of(@coders[..i])
+  }
+
+  fn index_count(self) -> u32 { u32(@coders.size) }
+
+  fn bits_at(self, i: Int) -> IndexBits { @coders[i].bits }
+
+  fn total_bits(self) -> Size { @bits }
 }
 
 // The position after its last channel.
@@ -94,53 +106,4 @@ fn longest_part(coders: [Coder], first: Size, limit: PacketLimit) -> Part {
   }
 
   Part { first, coders: coders[first..end], bits }
-}
-
-// The index of one of its channels, read one bit at a time.
-pub spec fn Part.index_at(self, packed: [u8], i: Int) -> Int {
-  require 0 <= i < @coders.size
-
-  low_bits.number_at(packed, bits_of(@coders[..i]), @coders[i].bits)
-}
-
-// Stores an index for each channel as packing.stet does, but each in its own channel's bits.
-pub fn Part.pack(self, indexes: [u32]) -> List<u8> {
-  require indexes.size == @coders.size
-  proved require every i, index in indexes { index < 1 << @coders[i].bits }
-
-  claim result.size == (@bits + 7) / 8
-  claim every i, index in indexes { @index_at(result, i) == index }
-
-  var writer = low_bits.Writer.new()
-  for i, index in indexes {
-    invariant has_written(writer, self, indexes, i)
-
-    spec earlier = writer
-    writer.put(index, @coders[i].bits)
-    proof putting_adds_index(writer, earlier, self, indexes, i)
-  }
-
-  spec unpadded = writer
-  writer.align()
-  proof padding_keeps_indexes(writer, unpadded, self, indexes)
-  writer.finish()
-}
-
-pub fn Part.unpack(self, packed: [u8]) -> List<u32> {
-  require packed.size == (@bits + 7) / 8
-
-  claim result.size == @coders.size
-  claim every i, index in result { index == @index_at(packed, i) }
-
-  var indexes = List.filled(@coders.size, u32(0)), first_bit = 0
-  for i, coder in @coders {
-    invariant 0 <= first_bit <= 32 * i and first_bit == bits_of(@coders[..i])
-
-    proof peek_gives_number(packed, first_bit, coder.bits)
-    mask = (u64(1) << coder.bits) - 1
-    indexes[i] = u32.wrap(low_bits.peek_at(packed, first_bit) & mask)
-    first_bit += coder.bits
-  }
-
-  indexes
 }

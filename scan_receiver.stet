@@ -6,6 +6,7 @@ import ./backlog { Backlog, Forgotten }
 import ./band { Side }
 import ./heard { Heard, Description }
 import ./packet { Refusal, header_of, payload_of, scan_version }
+import ./packing { index_at, unpack }
 import ./reading { Reading }
 import ./scan { Scan, is_made_from }
 import ./scan_link { ScanLink }
@@ -126,7 +127,7 @@ spec fn carries(link: ScanLink, bytes: [u8], part: u16, description: Description
     and description.content_checksum == header_of(bytes).content_checksum
     and description.indexes.size == link.layout[part].coders.size
     and every i, index in description.indexes {
-      index == link.layout[part].index_at(payload_of(bytes), i)
+      index == index_at(link.layout[part], payload_of(bytes), i)
     }
 }
 
@@ -143,7 +144,7 @@ fn open_packet(link: ScanLink, bytes: [u8]) -> (u64, u16, Description) fails Ref
   if header.settings_checksum != link.settings_checksum { fail :other_settings }
   part = link.layout.get(part_number) else fail :damaged
   if bytes.size != part.packet_size() { fail :damaged }
-  indexes = part.unpack(payload)
+  indexes = unpack(part, payload)
   description = Description {
     side: header.side,
     content_checksum: header.content_checksum,
