@@ -3,8 +3,8 @@
 
 part proved_scans
 
-import ./heard { Heard, Description }
 import ./coder { Coder, either_reports_value }
+import ./heard { Description, Heard }
 import ./link { Link, Packets }
 import ./packet { changed_byte_shows, header_of }
 import ./reading { Reading }

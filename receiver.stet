@@ -4,14 +4,18 @@ must only panic explicitly
 
 import ./backlog { Backlog, Forgotten }
 import ./band { Side }
-import ./heard { Heard, Description, genuine_is_welcome }
+import ./coder { Coders }
+import ./heard { Description, Heard, genuine_is_welcome }
 import ./link { Link }
 import ./packet { Refusal, batch_version, header_of, payload_of }
 import ./packing { index_at, packed_size, unpack }
 import ./reading { Reading }
-import ./coder { Coders }
 
-pub type Receiver { internal readonly link: Link, internal readonly batches: Backlog<Heard> }
+pub type Receiver {
+  internal readonly link: Link,
+  // A batch is here from when its first packet is accepted.
+  internal readonly batches: Backlog<Heard>,
+}
   claim every entry in @batches.items.entries() {
     entry.value.is_valid(@link.coder, @link.batch_size)
   }
@@ -138,10 +142,13 @@ fn open_packet(link: Link, bytes: [u8]) -> (u64, Description) fails Refusal {
   if header.settings_checksum != link.settings_checksum { fail :other_settings }
   if payload.size != packed_size(link) { fail :damaged }
   indexes = unpack(link, payload)
-  (
-    header.number,
-    Description { side: header.side, content_checksum: header.content_checksum, indexes },
-  )
+  description = Description {
+    side: header.side,
+    content_checksum: header.content_checksum,
+    indexes,
+  }
+
+  (header.number, description)
 }
 
 // Returns what's known so far of each reading in a batch.

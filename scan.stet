@@ -3,8 +3,8 @@
 must only panic explicitly
 
 import ./band { Side }
-import ./heard { Heard, Description }
 import ./coder { Coders }
+import ./heard { Description, Heard }
 import ./packet { Refusal }
 import ./reading { Reading }
 import ./scan_part { Part }

@@ -4,7 +4,7 @@ must only panic explicitly
 
 import ./backlog { Backlog, Forgotten }
 import ./band { Side }
-import ./heard { Heard, Description }
+import ./heard { Description, Heard }
 import ./packet { Refusal, header_of, payload_of, scan_version }
 import ./packing { index_at, unpack }
 import ./reading { Reading }
@@ -19,7 +19,11 @@ pub UnknownChannel is Shown {
   fn text(self) -> Text { "no channel is named \"{@name}\"" }
 }
 
-pub type ScanReceiver { internal readonly link: ScanLink, internal readonly scans: Backlog<Scan> }
+pub type ScanReceiver {
+  internal readonly link: ScanLink,
+  // A scan is here from when its first packet is accepted.
+  internal readonly scans: Backlog<Scan>,
+}
   claim every entry in @scans.items.entries() { entry.value.is_valid(@link.layout) }
 
 pub fn ScanReceiver.new(take link: ScanLink) -> ScanReceiver {
