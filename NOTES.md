@@ -37,8 +37,6 @@ A rule about a single sensor's readings holds for each channel's too, with a sca
   with 16 bits and a loss of 0.
 - A few pairs of settings share a checksum. With 16 bits, a loss of 0.01 and the same stream and batch
   size, a receiver for 71 to 5000 accepts packets for -1000 to 0, and reports -500 as 2535.5 to 2540.4.
-- Two ends whose budgets or expected losses differ still work together if they come to the same
-  table. Otherwise the packets are refused.
 
 ### The band
 - "Table lookup" means a table with one entry for each diagonal, and arithmetic for the rest.

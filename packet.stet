@@ -1,16 +1,5 @@
-// The frame around one description of a batch, or of one part of a scan. Numbers are little-endian.
-//
-//   1 byte    the format's version, which is 1 for a single sensor and 2 for a scan
-//   1 byte    0 if the packet has rows, or 1 if it has columns
-//   4 bytes   the stream
-//   4 bytes   a checksum of the settings that give the indexes their meaning
-//   8 bytes   the batch's or the scan's number
-//   4 bytes   a checksum of all of its packed rows and then all of its packed columns
-//   2 bytes   in version 2 only, the part's number, from 0
-//   the rest  the packed indexes
-//   4 bytes   a checksum of all the bytes before it
-//
-// Each checksum is a CRC-32C.
+// The frame around one description of a batch, or of one part of a scan. README.md lays out its
+// bytes, under "The packets' format".
 
 must not panic
 
@@ -76,7 +65,7 @@ pub spec fn is_well_formed(packet: [u8]) -> Bool {
 
 spec fn has_part(packet: [u8]) -> Bool { packet.size >= 28 and packet[0] == 2 }
 
-// These two follow the format at the top of this file, and share nothing with `read` or `write`.
+// These two follow the format in README.md, and share nothing with `read` or `write`.
 pub spec fn header_of(packet: [u8]) -> Header {
   require packet.size >= 26
 
