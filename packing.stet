@@ -44,6 +44,7 @@ internal fn pack(sizes: any Packing, indexes: [u32]) -> List<u8> {
   var packed = List.filled(packed_size(sizes), u8(0))
   var pending = u64(0), pending_bits = 0, at = 0
   for i, index in indexes {
+    // The indexes so far are in the bytes before `at`, and then in the low bits of `pending`.
     invariant 0 <= pending_bits < 32 and 8 * at + pending_bits == sizes.first_bit(i)
     invariant low_bits.is_clean_word(pending, pending_bits)
     invariant has_written(packed, at, pending, indexes, sizes, i)
