@@ -328,8 +328,9 @@ the other kind's packets.
   reading above is `19 to 21`, and a value outside a range of 0.4 to 9.6 is `below 1` or `above 9`. The
   two can even meet, as a range of 49.5 to 50.5 gives `below 50` and `above 50`.
 - A short decimal such as 0.1 is taken as you wrote it, though no float is exactly that.
-- Each has exactly that many decimals, with no point for 0, and at least one digit before them. It has
-  no exponent, plus sign or separators, and no minus sign if its digits are all zeros.
+- Each number has exactly the decimals that you ask for, with no point for 0, and at least one digit
+  before them. It has no exponent, plus sign or separators, and no minus sign if its digits are all
+  zeros.
 
 ### What a budget buys
 Each packet gets half of a reading's budget. This is what 16 bits give on a range of 0 to 150.
